@@ -1,0 +1,33 @@
+// What the scenes use to play the lab's admin and machines.
+import multipart
+import server/scenarios { Reply, TestClient, anonymous, as_user }
+
+pub const admin_settings: [Str] = ["ADMIN_NAME=admin", "ADMIN_PASSWORD=a long password"]
+
+pub fn log_in() -> TestClient {
+  as_user("admin")
+    .with_login(anonymous().post("/login", "name=admin&password=a+long+password", :form))
+}
+
+// An upload's form. Its fields are text, so that a test can send bad ones.
+pub data Form {
+  run_id: Text = "r1",
+  machine_class: Text = "arm",
+  shard: Text = "1",
+  shard_count: Text = "1",
+}
+
+pub fn send(client: TestClient, form: Form) -> Reply {
+  send_parts(client, [
+    :field("run_id", form.run_id),
+    :field("machine_class", form.machine_class),
+    :field("shard", form.shard),
+    :field("shard_count", form.shard_count),
+  ])
+}
+
+pub fn send_parts(client: TestClient, parts: [multipart.Part]) -> Reply {
+  form = multipart.encode(parts) catch _ { panic("the test's form can be encoded") }
+  client.with_header("content-type", form.content_type)
+    .call_with_bytes("POST", "/shards", form.body)
+}

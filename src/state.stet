@@ -1,0 +1,71 @@
+// The stored data, and the rules that every change to it has to pass.
+import server/saved_state { Tx }
+import server/store
+
+pub const max_shards = 1_000
+
+pub type RunId = Text where is_identifier(it)
+pub type MachineClass = Text where is_identifier(it)
+
+// A shard's number, or a run's count of shards.
+pub type ShardNumber = Int where 1 <= it <= max_shards
+
+const identifier_bytes =
+  ascii_set_where(c => c is 'a'..='z' | 'A'..='Z' | '0'..='9' | '.' | '_' | '-' | ':')
+
+// Whether the text can be a part of a URL's path just as it is, which ".." can't.
+fn is_identifier(text: Str) -> Bool {
+  1 <= text.size <= 128 and text[0] != '.' and text.bytes.all(byte => identifier_bytes.has(byte))
+}
+
+pub data Run {
+  machine_class: MachineClass,
+  // The run's place in the order that runs started. Times could tie, or go back with the clock.
+  start_order: Int,
+  started_at: Moment,
+  has_arrived: List<Bool>,  // for each shard, with shard 1 first
+}
+
+pub fn Run.shard_count(self) -> Int { @has_arrived.size }
+
+pub fn Run.is_complete(self) -> Bool { @has_arrived.all(it => it) }
+
+pub type State { pub runs: store.Table<RunId, Run> = store.Table(), pub runs_started: Int = 0 }
+
+pub State is store.Tables
+
+pub const database = saved_state.Database<State>.new()
+
+pub State is saved_state.Stored {
+  keeps_members = true
+
+  // This runs after every change, whichever route or job made it. If a rule is broken, nothing is
+  // saved.
+  fn rules(before: State, after: State, edit tx: Tx) {
+    // A new table won't compile until it's listed here.
+    State { runs, runs_started } = after
+
+    runs_are_fixed = runs.all_changes(before.runs, (_, old_run, new_run) => {
+      was = old_run else return true
+      run = new_run else return false
+      run.machine_class == was.machine_class
+        and run.start_order == was.start_order
+        and run.shard_count() == was.shard_count()
+    })
+
+    kept_runs = tx.keeps_rule("a run keeps its class, start and count of shards", runs_are_fixed)
+    proved require kept_runs
+
+    new_runs_are_last = runs.all_changes(before.runs, (_, old_run, new_run) => {
+      run = new_run else return true
+      old_run is not none or before.runs_started < run.start_order <= runs_started
+    })
+
+    kept_order = tx.keeps_rule(
+      "a new run starts after all the others",
+      new_runs_are_last and before.runs_started <= runs_started,
+    )
+
+    proved require kept_order
+  }
+}
