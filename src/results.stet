@@ -1,0 +1,70 @@
+// Benchmarks' timings, and the results file that they're read from.
+import csv
+import error
+import streams
+
+// The most benchmarks that a run's shards may list between them. A run is compared in memory.
+pub const max_benchmarks = 50_000
+
+pub type Name = Text where 1 <= it.size <= 256
+
+// The places are for microbenchmarks, which can take less than a nanosecond.
+pub type Nanoseconds = Decimal(3)
+
+pub type Timing = Nanoseconds where 0 <= it <= 86_400_000_000_000  // a day
+
+// What's kept of a benchmark's timings. Noise only ever adds time, so the fastest is taken as the
+// benchmark's time.
+pub data Timings { fastest: Timing, slowest: Timing } where fastest <= slowest
+
+pub fn Timings.spread(self) -> Nanoseconds { @slowest - @fastest }
+
+pub type Results = Map<Name, Timings>
+
+// Adds timings for a benchmark, which may have some already.
+pub fn add(edit results: Results, name: Name, timings: Timings) {
+  earlier = results.get(name) else timings
+  results[name] = Timings {
+    fastest: min(earlier.fastest, timings.fastest),
+    slowest: max(earlier.slowest, timings.slowest),
+  }
+}
+
+const max_line_bytes = 8_192
+
+data Row is csv.Csv { benchmark: Name, nanoseconds: Timing }
+
+// Reads a results file as it arrives. It's CSV, with a row for each time that a benchmark was run.
+pub fn read_file(source: fn() -> List<u8>? fails error.Error) -> Results {
+  var lines = streams.LineReader.new_fail_fast(max_line_bytes), rows = csv.named_line_reader(',')
+  var results = Results()
+  rows.max_row_bytes = max_line_bytes
+  loop {
+    has_line = lines.next(source) catch streams.LineTooLong(_) {
+      fail error.bad_request("a line of the results has over {max_line_bytes} bytes")
+    }
+
+    match if has_line { rows.add_line(lines.line_with_ending()) } else { rows.end() } {
+      :row => add_row(edit results, rows.decode<Row>() catch e { fail e.error() })
+      :need_input => {}
+      :invalid(kind) => fail error.bad_request("line {rows.line} of the results isn't CSV: {kind}")
+    }
+
+    if not has_line { break }
+  }
+
+  // A machine that failed may send an empty file, which mustn't count as a shard with no
+  // benchmarks.
+  has_header = rows.names.has("benchmark") and rows.names.has("nanoseconds")
+  error.check(has_header, "the results need the columns benchmark and nanoseconds")
+  results
+}
+
+fn add_row(edit results: Results, row: Row) {
+  add(edit results, row.benchmark, Timings { fastest: row.nanoseconds, slowest: row.nanoseconds })
+  if results.size > max_benchmarks { fail too_many_benchmarks() }
+}
+
+pub fn too_many_benchmarks() -> error.Error {
+  error.new(413, "a run may have {max_benchmarks} benchmarks at most", code: "too_many_benchmarks")
+}

@@ -1,0 +1,67 @@
+const header = "benchmark,nanoseconds\n"
+
+fn read_in_chunks(file: [u8], chunk_size: Size = 4_096) -> Results {
+  var at = 0
+  read_file(() => {
+    if at == file.size { return none }
+    from = at
+    at = min(at + chunk_size, file.size)
+    some(copy file[from..at])
+  })
+}
+
+test "a benchmark's rows give its fastest and slowest timings, however the file is cut up" {
+  file = "{header}sort,105\n\"map<int, int>\",0.25\r\nsort,100\n\nsort,110"
+  expect read_in_chunks(file, each(1, 2, 7, 4_096)) == Map.of_pairs([
+    ("sort", Timings { fastest: 100, slowest: 110 }),
+    ("map<int, int>", Timings { fastest: 0.25, slowest: 0.25 }),
+  ])
+}
+
+test "columns are found by name, and others are ignored" {
+  results = read_in_chunks("host,nanoseconds,benchmark\nm1,7,sort\n")
+  expect results == Map.of_pairs([("sort", Timings { fastest: 7, slowest: 7 })])
+}
+
+test "a shard may have no benchmarks, but it needs the header" {
+  expect read_in_chunks(header).is_empty()
+  file = each("", "\n", "sort,100\n", "benchmark\n", "benchmark,seconds\nsort,1\n")
+  expect read_in_chunks(file) fails error.Error { status: 400, .. }
+}
+
+test "one bad row refuses the file" {
+  row = each(
+    "sort,-1",
+    "sort,NaN",
+    "sort,1.1e2",
+    "sort,",
+    "sort,0.0001",
+    "sort,86400000000000.001",
+    "sort",
+    "sort,1,2",
+    ",1",
+    "\"sort,1",
+  )
+
+  expect read_in_chunks("{header}hash,1\n{row}\n") fails error.Error { status: 400, .. }
+}
+
+test "a name may have 256 bytes" {
+  expect read_in_chunks("{header}{"n".repeat(256)},1").size == 1
+  name = "n".repeat(each(257, 10_000))
+  expect read_in_chunks("{header}{name},1") fails error.Error { status: 400, .. }
+}
+
+test "a file with too many benchmarks is refused" {
+  var file: Text = header
+  for i in 0..max_benchmarks { file.add("b{i},1\n") }
+  expect read_in_chunks(file + "b0,2\n").size == 50_000
+  expect read_in_chunks(file + "extra,1\n") fails error.Error { status: 413, .. }
+}
+
+test "any bytes are read or refused as the caller's mistake" (rest: List<u8>) {
+  _ = read_in_chunks(concat([header, rest])) catch e {
+    expect e.status == 400
+    return
+  }
+}
