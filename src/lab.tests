@@ -15,6 +15,8 @@ pub data Form {
   machine_class: Text = "arm",
   shard: Text = "1",
   shard_count: Text = "1",
+  attempt: Text = "1",
+  rows: Text = "sort,100\n",
 }
 
 pub fn send(client: TestClient, form: Form) -> Reply {
@@ -23,6 +25,8 @@ pub fn send(client: TestClient, form: Form) -> Reply {
     :field("machine_class", form.machine_class),
     :field("shard", form.shard),
     :field("shard_count", form.shard_count),
+    :file("results", "results.csv", "text/csv", "benchmark,nanoseconds\n{form.rows}"),
+    :field("attempt", form.attempt),
   ])
 }
 

@@ -1,4 +1,5 @@
 // These tests run the real server on a simulated network, disk and clock.
+import multipart
 import server/scenarios { anonymous, power_loss, start }
 import ./lab { Form, log_in, send, send_parts }
 
@@ -31,6 +32,17 @@ test "a shard has to agree with its run about the class and the count" {
   })
 }
 
+test "a machine is told what became of its attempt" {
+  with_server(() => {
+    admin = log_in()
+    expect send(admin, Form { attempt: "2" }).text_at("outcome") == "stored"
+    expect send(admin, Form { attempt: "2" }).text_at("outcome") == "repeated"
+    expect send(admin, Form { attempt: "1", rows: "sort,5" }).text_at("outcome") == "superseded"
+    expect send(admin, Form { attempt: "2", rows: "sort,5" }).text_at("error") == "other_results"
+    expect send(admin, Form { attempt: "10", rows: "sort,5" }).text_at("outcome") == "stored"
+  })
+}
+
 test "a bad field is refused by name" {
   with_server(() => {
     admin = log_in()
@@ -45,6 +57,9 @@ test "a bad field is refused by name" {
       ("shard", Form { shard: "one" }),
       ("shard_count", Form { shard_count: "0" }),
       ("shard_count", Form { shard_count: "1001" }),
+      ("attempt", Form { attempt: "-1" }),
+      ("attempt", Form { attempt: "9223372036854775808" }),
+      ("nanoseconds", Form { rows: "sort,fast" }),
     ]
 
     for (field, form) in cases {
@@ -52,7 +67,10 @@ test "a bad field is refused by name" {
       expect reply.status() == 400 and reply.text_at("field") == field
     }
 
-    expect send_parts(admin, [:field("shard", "1")]).text_at("field") == "run_id"
+    file = multipart.Part.file("results", "results.csv", "text/csv", "benchmark,nanoseconds\n")
+    expect send_parts(admin, [file]).text_at("field") == "run_id"
+    expect send_parts(admin, [:field("shard", "1")]).text_at("field") == "results"
+    expect send_parts(admin, [file, file]).status() == 413
     expect admin.post("/shards", `{"run_id":"r1"}`).status() == 415
   })
 }

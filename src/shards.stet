@@ -1,25 +1,62 @@
 // What an upload does to the stored runs.
-import ./state { MachineClass, Run, RunId, ShardNumber, State }
+import ./results { max_benchmarks, Results }
+import ./state { Attempt, MachineClass, Run, RunId, Shard, ShardNumber, State }
 
 pub data Upload {
   run_id: RunId,
   machine_class: MachineClass,
   shard: ShardNumber,
   shard_count: ShardNumber,
+  attempt: Attempt,
+  results: Results,
 } where shard <= shard_count
 
-pub type Refusal = other_machine_class | other_shard_count
+pub type Outcome =
+  | stored
+  | repeated    // This attempt is stored already.
+  | superseded  // A higher attempt is stored already.
 
-// Records a shard, and starts its run if it's the first.
-pub fn accept(edit state: State, upload: Upload, now: Moment) {
+pub type Refusal = other_machine_class | other_shard_count | other_results | too_many_benchmarks
+
+// Stores a shard if its attempt is the highest so far, and starts its run if it's the first.
+pub fn accept(edit state: State, upload: Upload, now: Moment) -> Outcome {
+  // The shard ends up with the higher of the two attempts, and with that attempt's results.
+  claim if succeeds {
+    state.shards.row((upload.run_id, upload.shard)) is some(kept)
+      and if (old state).shards.row((upload.run_id, upload.shard)) is some(was)
+          and was.attempt >= upload.attempt {
+            identical(kept, was)
+          } else {
+            kept.attempt == upload.attempt and identical(kept.results, upload.results)
+          }
+  }
+
+  claim state.shards.differs_only_at((old state).shards, (upload.run_id, upload.shard))
+
   known_run = state.runs.get(upload.run_id)
   var run = known_run else new_run(upload, state.runs_started + 1, now)
   if run.machine_class != upload.machine_class { fail Refusal.other_machine_class }
   if run.shard_count() != upload.shard_count { fail Refusal.other_shard_count }
 
+  if state.shards.get((upload.run_id, upload.shard)) is some(earlier) {
+    if earlier.attempt > upload.attempt { return :superseded }
+    if earlier.attempt == upload.attempt {
+      if earlier.results != upload.results { fail Refusal.other_results }
+      return :repeated
+    }
+
+    run.benchmark_count -= earlier.results.size
+  }
+
+  run.benchmark_count += upload.results.size
+  if run.benchmark_count > max_benchmarks { fail Refusal.too_many_benchmarks }
+
   if known_run is none { state.runs_started += 1 }
   run.has_arrived[upload.shard - 1] = true
   state.runs.put(upload.run_id, run)
+  shard = Shard { attempt: upload.attempt, results: upload.results }
+  state.shards.put((upload.run_id, upload.shard), shard)
+  :stored
 }
 
 fn new_run(first: Upload, start_order: Int, now: Moment) -> Run {

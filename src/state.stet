@@ -1,6 +1,7 @@
 // The stored data, and the rules that every change to it has to pass.
 import server/saved_state { Tx }
 import server/store
+import ./results { Results }
 
 pub const max_shards = 1_000
 
@@ -9,6 +10,8 @@ pub type MachineClass = Text where is_identifier(it)
 
 // A shard's number, or a run's count of shards.
 pub type ShardNumber = Int where 1 <= it <= max_shards
+
+pub type Attempt = Int where 0 <= it
 
 const identifier_bytes =
   ascii_set_where(c => c is 'a'..='z' | 'A'..='Z' | '0'..='9' | '.' | '_' | '-' | ':')
@@ -23,14 +26,25 @@ pub data Run {
   // The run's place in the order that runs started. Times could tie, or go back with the clock.
   start_order: Int,
   started_at: Moment,
-  has_arrived: List<Bool>,  // for each shard, with shard 1 first
-}
+  has_arrived: List<Bool>,   // for each shard, with shard 1 first
+  benchmark_count: Int = 0,  // the sum over its shards
+} where has_arrived.size <= max_shards
 
 pub fn Run.shard_count(self) -> Int { @has_arrived.size }
 
+pub fn Run.has_shard(self, shard: Int) -> Bool {
+  1 <= shard <= @shard_count() and @has_arrived[shard - 1]
+}
+
 pub fn Run.is_complete(self) -> Bool { @has_arrived.all(it => it) }
 
-pub type State { pub runs: store.Table<RunId, Run> = store.Table(), pub runs_started: Int = 0 }
+pub data Shard { attempt: Attempt, results: Results }
+
+pub type State {
+  pub runs: store.Table<RunId, Run> = store.Table(),
+  pub shards: store.Table<(RunId, ShardNumber), Shard, store.OnDisk> = store.Table(),
+  pub runs_started: Int = 0,
+}
 
 pub State is store.Tables
 
@@ -43,7 +57,29 @@ pub State is saved_state.Stored {
   // saved.
   fn rules(before: State, after: State, edit tx: Tx) {
     // A new table won't compile until it's listed here.
-    State { runs, runs_started } = after
+    State { runs, shards, runs_started } = after
+
+    attempts_rise = shards.all_changes(before.shards, (_, old_shard, new_shard) => {
+      was = old_shard else return true
+      new_shard is some(shard) and shard.attempt > was.attempt
+    })
+
+    kept_attempts = tx.keeps_rule("only a higher attempt replaces a shard", attempts_rise)
+    proved require kept_attempts
+
+    arrivals_are_stored = runs.all_changes(before.runs, (id, old_run, new_run) => {
+      run = new_run else return true
+      every shard in 1..=run.shard_count() {
+        if old_run is some(was) and was.has_shard(shard) {
+          run.has_shard(shard)
+        } else {
+          not run.has_shard(shard) or shards.has((id, shard))
+        }
+      }
+    })
+
+    kept_arrivals = tx.keeps_rule("a shard has arrived only if it's stored", arrivals_are_stored)
+    proved require kept_arrivals
 
     runs_are_fixed = runs.all_changes(before.runs, (_, old_run, new_run) => {
       was = old_run else return true

@@ -4,7 +4,8 @@ import json { Json }
 import multipart
 import server/http { Request, Staff }
 import server/verbs { Verbs }
-import ./shards { Refusal, Upload }
+import ./results
+import ./shards { Outcome, Refusal, Upload }
 import ./state { database, MachineClass, RunId, ShardNumber }
 
 const max_upload_bytes = 32 << 20
@@ -14,15 +15,15 @@ pub fn add_routes(edit router: http.Router<Text>) {
   router.with(options, group => group.write_stream("POST /shards", upload_shard))
 }
 
-data Receipt is Json { is_run_complete: Bool }
+data Receipt is Json { outcome: Outcome, is_run_complete: Bool }
 
 // An upload can be sent any number of times, so it needs no idempotency key.
 fn upload_shard(caller: Staff<Text>, edit out: http.Stream, request: Request) {
   upload = read_form(edit out, request)
   receipt = database.change(caller, (state, tx) => {
-    shards.accept(edit state, upload, tx.now) catch refusal { fail error_for(refusal) }
+    outcome = shards.accept(edit state, upload, tx.now) catch refusal { fail error_for(refusal) }
     run = state.runs.get(upload.run_id) else panic("an accepted upload has a run")
-    Receipt { is_run_complete: run.is_complete() }
+    Receipt { outcome, is_run_complete: run.is_complete() }
   })
 
   out.send(http.json_of(200, receipt))
@@ -34,12 +35,20 @@ fn error_for(refusal: Refusal) -> error.Error {
       error.conflict("the run is on another machine class", code: "other_machine_class")
     :other_shard_count =>
       error.conflict("the run has another count of shards", code: "other_shard_count")
+    :other_results =>
+      error.conflict("that attempt has already sent other results", code: "other_results")
+    :too_many_benchmarks => results.too_many_benchmarks()
   }
 }
 
 fn read_form(edit out: http.Stream, request: Request) -> Upload {
-  var form = multipart.form(request.header("content-type"), max_files: 0)
-  _ = form.next_file(() => out.next_chunk(request))
+  var form = multipart.form(request.header("content-type"), max_files: 1)
+  file = form.next_file(() => out.next_chunk(request))
+  if file?.field_name != "results" {
+    fail error.with_field(error.bad_request("is needed, as a file"), "results")
+  }
+
+  shard_results = results.read_file(() => form.next_chunk(() => out.next_chunk(request)))
   fields = form.finish()
 
   run_id = error.check_field("run_id", RunId.of(required(fields, "run_id")), identifier_rule)
@@ -47,7 +56,8 @@ fn read_form(edit out: http.Stream, request: Request) -> Upload {
   machine_class = error.check_field("machine_class", MachineClass.of(class), identifier_rule)
   shard_count = number_in(fields, "shard_count", 1, state.max_shards)
   shard = number_in(fields, "shard", 1, shard_count)
-  Upload { run_id, machine_class, shard, shard_count }
+  attempt = number_in(fields, "attempt", 0, Int.max_value())
+  Upload { run_id, machine_class, shard, shard_count, attempt, results: shard_results }
 }
 
 const identifier_rule: Literal =

@@ -1,0 +1,30 @@
+import ./results { Timings }
+
+// An upload of one of run r1's two shards, which lists this many benchmarks.
+fn upload_of(shard: ShardNumber, attempt: Attempt, benchmark_count: Size) -> Upload {
+  var found = Results()
+  for i in 0..benchmark_count { found["b{i}"] = Timings { fastest: 1, slowest: 1 } }
+  Upload { run_id: "r1", machine_class: "arm", shard, shard_count: 2, attempt, results: found }
+}
+
+type SmallAttempt = Int where 0 <= it <= 5
+
+test "the highest attempt is kept, whatever the order" (attempts: List<SmallAttempt>) {
+  var state = State {}
+  for attempt in attempts {
+    _ = accept(edit state, upload_of(1, attempt, attempt), Moment.epoch())
+  }
+
+  kept = state.shards.get(("r1", 1))
+  expect kept?.attempt == attempts.max()
+  expect kept?.results.size == attempts.max()
+}
+
+test "the limit on a run's benchmarks counts only the attempts that are kept" {
+  var state = State {}
+  now = Moment.epoch()
+  expect accept(edit state, upload_of(1, 1, 30_000), now) is :stored
+  expect accept(edit state, upload_of(2, 1, 20_001), now) fails :too_many_benchmarks
+  expect accept(edit state, upload_of(1, 2, 29_999), now) is :stored
+  expect accept(edit state, upload_of(2, 1, 20_001), now) is :stored
+}
