@@ -1,4 +1,6 @@
 // The admin's account. Nobody signs up, since main adds the admin from its settings.
+import json { Json }
+import server/account { Password }
 import server/http { Anyone, NoLimit, Request, Response, SignedIn }
 import server/members
 import server/verbs { Verbs }
@@ -7,8 +9,11 @@ import ./state { database }
 pub fn add_routes(edit router: http.Router<Text>) {
   router.write("POST /logout", log_out)
 
-  // This hashes a password, so it gets a longer time limit.
-  router.with(members.slow, group => group.write("POST /login", log_in))
+  // These hash a password, so they get a longer time limit.
+  router.with(members.slow, group => {
+    group.write("POST /login", log_in)
+    group.write("POST /password", change_password)
+  })
 }
 
 // server/members slows down anyone who guesses at passwords.
@@ -18,4 +23,12 @@ fn log_in(_: Anyone<NoLimit>, request: Request) -> Response {
 
 fn log_out(caller: SignedIn<Text>, request: Request) -> Response {
   members.log_out(request, caller, database)
+}
+
+data PasswordChange is Json { password: Password, new_password: Password }
+
+fn change_password(caller: SignedIn<Text>, request: Request, form: PasswordChange) -> Response {
+  members.new_password(request, caller, form.password, form.new_password, database, (_, member) => {
+    member.to_response()
+  })
 }

@@ -9,6 +9,15 @@ pub fn log_in() -> TestClient {
     .with_login(anonymous().post("/login", "name=admin&password=a+long+password", :form))
 }
 
+// Has the admin make a key for "machine" or "dashboard", and returns a client that sends it.
+pub fn new_key(admin: TestClient, use: Str) -> TestClient {
+  holder_of(admin.post("/keys/{use}", `{"label":"test"}`), use)
+}
+
+pub fn holder_of(created: Reply, name: Str) -> TestClient {
+  as_user(name).with_header("authorization", "Bearer {created.text_at("key")}")
+}
+
 // An upload's form. Its fields are text, so that a test can send bad ones.
 pub data Form {
   run_id: Text = "r1",

@@ -9,14 +9,15 @@ import server/http
 import server/members
 import server/saved_state
 import server/saved_state_disk
+import ./access { admin_role }
 import ./accounts
+import ./keys
 import ./state { database }
 import ./upload
 
-const admin_role = 1
-
 fn add_routes(edit router: http.Router<Text>) {
   accounts.add_routes(edit router)
+  keys.add_routes(edit router)
   upload.add_routes(edit router)
   router.health("/healthz", () => true)
 }

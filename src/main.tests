@@ -1,7 +1,7 @@
 // These tests run the real server on a simulated network, disk and clock.
 import multipart
-import server/scenarios { anonymous, power_loss, start }
-import ./lab { Form, log_in, send, send_parts }
+import server/scenarios { anonymous, power_loss, start, wait }
+import ./lab { Form, holder_of, log_in, new_key, send, send_parts }
 
 with scenarios
 
@@ -9,43 +9,43 @@ fn with_server(scene: fn()) { scenarios.run(main, settings: lab.admin_settings, 
 
 test "a run is complete once each of its shards has arrived, even across a power loss" {
   with_server(() => {
-    admin = log_in()
+    machine = new_key(log_in(), "machine")
     for shard in ["3", "1", "3"] {
-      expect send(admin, Form { shard, shard_count: "3" }).json_at("is_run_complete") == "false"
+      expect send(machine, Form { shard, shard_count: "3" }).json_at("is_run_complete") == "false"
     }
 
     power_loss()
     start([])
-    expect send(admin, Form { shard: "2", shard_count: "3" }).json_at("is_run_complete") == "true"
+    expect send(machine, Form { shard: "2", shard_count: "3" }).json_at("is_run_complete") == "true"
   })
 }
 
 test "a shard has to agree with its run about the class and the count" {
   with_server(() => {
-    admin = log_in()
-    expect send(admin, Form { shard_count: "2" }).status() == 200
+    machine = new_key(log_in(), "machine")
+    expect send(machine, Form { shard_count: "2" }).status() == 200
 
-    other_class = send(admin, Form { shard: "2", shard_count: "2", machine_class: "x86" })
+    other_class = send(machine, Form { shard: "2", shard_count: "2", machine_class: "x86" })
     expect other_class.status() == 409 and other_class.text_at("error") == "other_machine_class"
-    other_count = send(admin, Form { shard_count: "1" })
+    other_count = send(machine, Form { shard_count: "1" })
     expect other_count.status() == 409 and other_count.text_at("error") == "other_shard_count"
   })
 }
 
 test "a machine is told what became of its attempt" {
   with_server(() => {
-    admin = log_in()
-    expect send(admin, Form { attempt: "2" }).text_at("outcome") == "stored"
-    expect send(admin, Form { attempt: "2" }).text_at("outcome") == "repeated"
-    expect send(admin, Form { attempt: "1", rows: "sort,5" }).text_at("outcome") == "superseded"
-    expect send(admin, Form { attempt: "2", rows: "sort,5" }).text_at("error") == "other_results"
-    expect send(admin, Form { attempt: "10", rows: "sort,5" }).text_at("outcome") == "stored"
+    machine = new_key(log_in(), "machine")
+    expect send(machine, Form { attempt: "2" }).text_at("outcome") == "stored"
+    expect send(machine, Form { attempt: "2" }).text_at("outcome") == "repeated"
+    expect send(machine, Form { attempt: "1", rows: "sort,5" }).text_at("outcome") == "superseded"
+    expect send(machine, Form { attempt: "2", rows: "sort,5" }).text_at("error") == "other_results"
+    expect send(machine, Form { attempt: "10", rows: "sort,5" }).text_at("outcome") == "stored"
   })
 }
 
 test "a bad field is refused by name" {
   with_server(() => {
-    admin = log_in()
+    machine = new_key(log_in(), "machine")
     cases: List<(Text, Form)> = [
       ("run_id", Form { run_id: "" }),
       ("run_id", Form { run_id: ".." }),
@@ -63,18 +63,68 @@ test "a bad field is refused by name" {
     ]
 
     for (field, form) in cases {
-      reply = send(admin, form)
+      reply = send(machine, form)
       expect reply.status() == 400 and reply.text_at("field") == field
     }
 
     file = multipart.Part.file("results", "results.csv", "text/csv", "benchmark,nanoseconds\n")
-    expect send_parts(admin, [file]).text_at("field") == "run_id"
-    expect send_parts(admin, [:field("shard", "1")]).text_at("field") == "results"
-    expect send_parts(admin, [file, file]).status() == 413
-    expect admin.post("/shards", `{"run_id":"r1"}`).status() == 415
+    expect send_parts(machine, [file]).text_at("field") == "run_id"
+    expect send_parts(machine, [:field("shard", "1")]).text_at("field") == "results"
+    expect send_parts(machine, [file, file]).status() == 413
+    expect machine.post("/shards", `{"run_id":"r1"}`).status() == 415
   })
 }
 
-test "a stranger can't upload" {
-  with_server(() => { expect send(anonymous(), Form {}).status() == 401 })
+test "only a machine's key can upload" {
+  with_server(() => {
+    admin = log_in()
+    forger = anonymous().with_header("authorization", "Bearer key_{"0".repeat(64)}")
+    expect send(anonymous(), Form {}).status() == 401
+    expect send(forger, Form {}).status() == 401
+    expect send(admin, Form {}).status() == 401
+    expect send(new_key(admin, "dashboard"), Form {}).status() == 403
+    expect send(new_key(admin, "machine"), Form {}).text_at("outcome") == "stored"
+  })
+}
+
+test "only the admin manages keys, and a revoked key stops working" {
+  with_server(() => {
+    admin = log_in()
+    created = admin.post("/keys/machine", `{"label":"rack 7"}`)
+    (machine, id) = (holder_of(created, "machine"), created.text_at("id"))
+    for other in [machine, new_key(admin, "dashboard")] {
+      expect other.post("/keys/machine", `{"label":"mine"}`).status() == 401
+      expect other.get("/keys/machine").status() == 401
+      expect other.delete("/keys/machine/{id}").status() == 401
+    }
+
+    listed = admin.get("/keys/machine")
+    expect listed.int_at("keys.size") == 1 and listed.text_at("keys.0.label") == "rack 7"
+    expect not listed.contains(created.text_at("key"))
+
+    expect send(machine, Form {}).status() == 200
+    expect admin.delete("/keys/machine/{id}").status() == 204
+    expect send(machine, Form {}).status() == 401
+  })
+}
+
+test "an old session needs the password to make a key" {
+  with_server(() => {
+    admin = log_in()
+    wait(11m)
+    expect admin.post("/keys/machine", `{"label":"a"}`).status() == 403
+    expect admin.post("/keys/machine", `{"label":"a","password":"a long password"}`).status() == 201
+  })
+}
+
+test "the admin can change their password, and the keys go on working" {
+  with_server(() => {
+    admin = log_in()
+    machine = new_key(admin, "machine")
+    change = `{"password":"a long password","new_password":"another long one"}`
+    expect admin.post("/password", change).status() == 200
+    expect admin.get("/keys/machine").status() == 401
+    expect anonymous().post("/login", "name=admin&password=another+long+one", :form).status() == 200
+    expect send(machine, Form {}).status() == 200
+  })
 }

@@ -2,8 +2,9 @@
 import error
 import json { Json }
 import multipart
-import server/http { Request, Staff }
+import server/http { Request }
 import server/verbs { Verbs }
+import ./access { Machine }
 import ./results
 import ./shards { Outcome, Refusal, Upload }
 import ./state { database, MachineClass, RunId, ShardNumber }
@@ -11,16 +12,22 @@ import ./state { database, MachineClass, RunId, ShardNumber }
 const max_upload_bytes = 32 << 20
 
 pub fn add_routes(edit router: http.Router<Text>) {
-  options = http.Options { max_body: max_upload_bytes, stream_body: true, time_limit: 10m }
+  options = http.Options {
+    max_body: max_upload_bytes,
+    stream_body: true,
+    time_limit: 10m,
+    caller_kinds: ["team_key"],
+  }
+
   router.with(options, group => group.write_stream("POST /shards", upload_shard))
 }
 
 data Receipt is Json { outcome: Outcome, is_run_complete: Bool }
 
 // An upload can be sent any number of times, so it needs no idempotency key.
-fn upload_shard(caller: Staff<Text>, edit out: http.Stream, request: Request) {
+fn upload_shard(machine: Machine, edit out: http.Stream, request: Request) {
   upload = read_form(edit out, request)
-  receipt = database.change(caller, (state, tx) => {
+  receipt = database.change(machine.signed_in, (state, tx) => {
     outcome = shards.accept(edit state, upload, tx.now) catch refusal { fail error_for(refusal) }
     run = state.runs.get(upload.run_id) else panic("an accepted upload has a run")
     Receipt { outcome, is_run_complete: run.is_complete() }

@@ -1,0 +1,30 @@
+// Who may do what. The lab's programs sign in with API keys, and its admin with a password.
+import error
+import json { Json }
+import server/api_keys
+import server/http { SignedIn }
+import server/verbs { NoDatabase }
+import ./state { database }
+
+pub const admin_role = 1
+
+// What a key is for. Each use is a team in server/api_keys, so a key outlasts the admin who made
+// it.
+pub type KeyUse = machine | dashboard
+pub KeyUse is Json
+
+fn has_key_for(caller: SignedIn<Text>, use: KeyUse) -> Bool {
+  api_keys.team_of(database.members(), caller) == use.name
+}
+
+// A benchmark machine, which may upload shards.
+pub check Machine { pub readonly signed_in: SignedIn<Text> }
+
+pub Machine is verbs.Caller<Text> {
+  checks = ["machine key"]
+
+  fn admit(take by: SignedIn<Text>, _given: (), edit _tx: NoDatabase) -> Machine {
+    if not has_key_for(by, :machine) { fail error.forbidden("this needs a machine's key") }
+    Machine { signed_in: by }
+  }
+}
