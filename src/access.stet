@@ -28,3 +28,16 @@ pub Machine is verbs.Caller<Text> {
     Machine { signed_in: by }
   }
 }
+
+// The dashboard or the admin, who may read runs and verdicts.
+pub check Viewer {}
+
+pub Viewer is verbs.Caller<Text> {
+  checks = ["dashboard key or admin"]
+  may_write = false
+
+  fn admit(take by: SignedIn<Text>, _given: (), edit _tx: NoDatabase) -> Viewer {
+    if by.role >= admin_role or has_key_for(by, :dashboard) { return Viewer {} }
+    fail error.forbidden("this needs a dashboard's key")
+  }
+}

@@ -11,6 +11,7 @@ import server/saved_state
 import server/saved_state_disk
 import ./access { admin_role }
 import ./accounts
+import ./dashboard
 import ./keys
 import ./state { database }
 import ./upload
@@ -19,6 +20,7 @@ fn add_routes(edit router: http.Router<Text>) {
   accounts.add_routes(edit router)
   keys.add_routes(edit router)
   upload.add_routes(edit router)
+  dashboard.add_routes(edit router)
   router.health("/healthz", () => true)
 }
 

@@ -128,3 +128,75 @@ test "the admin can change their password, and the keys go on working" {
     expect send(machine, Form {}).status() == 200
   })
 }
+
+test "the dashboard sees which shards are missing, and each shard's highest attempt" {
+  with_server(() => {
+    admin = log_in()
+    (machine, viewer) = (new_key(admin, "machine"), new_key(admin, "dashboard"))
+    _ = send(machine, Form { shard: "2", shard_count: "3", attempt: "2", rows: "a,12\na,10.5" })
+    _ = send(machine, Form { shard: "2", shard_count: "3", attempt: "1", rows: "b,1" })
+
+    expect viewer.get("/runs/r1").json_at("missing_shards") == "[1,3]"
+    expect viewer.get("/runs/r1/shards/2").body
+      == `{"attempt":2,"results":{"a":{"time_ns":10.500,"spread_ns":1.500}}}`
+    expect viewer.get("/runs/r1/shards/1").status() == 404
+    expect viewer.get("/runs/r2").status() == 404
+  })
+}
+
+test "a refused upload leaves nothing behind" {
+  with_server(() => {
+    admin = log_in()
+    machine = new_key(admin, "machine")
+    expect send(machine, Form { rows: "sort,1\nhash,oops" }).status() == 400
+
+    // This form ends after its file's last row, without the closing boundary.
+    whole = multipart.encode([
+      :field("run_id", "r1"),
+      :field("machine_class", "arm"),
+      :field("shard", "1"),
+      :field("shard_count", "1"),
+      :field("attempt", "1"),
+      :file("results", "results.csv", "text/csv", "benchmark,nanoseconds\nsort,100\n"),
+    ]) catch _ {
+      panic("the form can be encoded")
+    }
+
+    sender = machine.with_header("content-type", whole.content_type)
+    end = whole.body.find_bytes("sort,100\n") else panic("the form has that row")
+    expect sender.call_with_bytes("POST", "/shards", whole.body[..end + 9]).status() == 400
+
+    expect admin.get("/runs").int_at("runs.size") == 0
+    expect sender.call_with_bytes("POST", "/shards", whole.body).status() == 200
+  })
+}
+
+test "runs are listed newest first, in pages, for one class or for all" {
+  with_server(() => {
+    admin = log_in()
+    machine = new_key(admin, "machine")
+    for (run_id, machine_class) in [("b", "arm"), ("c", "arm64"), ("a", "arm")] {
+      _ = send(machine, Form { run_id, machine_class })
+    }
+
+    first = admin.get("/runs?limit=2")
+    expect first.text_at("runs.0.run_id") == "a" and first.text_at("runs.1.run_id") == "c"
+    second = admin.get("/runs?limit=2&from={first.text_at("next")}")
+    expect second.text_at("runs.0.run_id") == "b" and second.json_at("next") == "null"
+
+    arm = admin.get("/runs?machine_class=arm")
+    expect arm.int_at("runs.size") == 2 and arm.text_at("runs.1.run_id") == "b"
+  })
+}
+
+test "only the dashboard and the admin can read" {
+  with_server(() => {
+    admin = log_in()
+    (machine, viewer) = (new_key(admin, "machine"), new_key(admin, "dashboard"))
+    _ = send(machine, Form {})
+    for path in ["/runs", "/runs/r1", "/runs/r1/shards/1"] {
+      expect anonymous().get(path).status() == 401 and machine.get(path).status() == 403
+      expect viewer.get(path).status() == 200 and admin.get(path).status() == 200
+    }
+  })
+}

@@ -38,10 +38,19 @@ pub fn Run.has_shard(self, shard: Int) -> Bool {
 
 pub fn Run.is_complete(self) -> Bool { @has_arrived.all(it => it) }
 
+pub data RunIndexes { start: store.Index<Int>, class_and_start: store.Index<(MachineClass, Int)> }
+
+RunIndexes is store.Indexes<RunId, Run> {
+  fn add_keys(edit self, _id: RunId, run: Run) {
+    @start.add_unique(run.start_order)
+    @class_and_start.add((run.machine_class, run.start_order))
+  }
+}
+
 pub data Shard { attempt: Attempt, results: Results }
 
 pub type State {
-  pub runs: store.Table<RunId, Run> = store.Table(),
+  pub runs: store.Table<RunId, Run, store.InMemory, RunIndexes> = store.Table(),
   pub shards: store.Table<(RunId, ShardNumber), Shard, store.OnDisk> = store.Table(),
   pub runs_started: Int = 0,
 }

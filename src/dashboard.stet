@@ -1,0 +1,86 @@
+// The routes that the lab's dashboard reads.
+import error
+import json { Json }
+import server/http { Request }
+import server/verbs { Verbs }
+import ./access { Viewer }
+import ./results { Nanoseconds, Timings }
+import ./state { database, MachineClass, Run, RunId, ShardNumber }
+
+pub fn add_routes(edit router: http.Router<Text>) {
+  router.with(http.Options { caller_kinds: ["_", "team_key"] }, group => {
+    group.read("GET /runs", list_runs)
+    group.read("GET /runs/:run_id", show_run)
+    group.read("GET /runs/:run_id/shards/:shard", show_shard)
+  })
+}
+
+data RunView is Json {
+  run_id: Text,
+  machine_class: Text,
+  started_at: Moment,
+  shard_count: Int,
+  missing_shards: List<Int>,
+}
+
+fn run_view(run_id: RunId, run: Run) -> RunView {
+  var missing_shards = List<Int>()
+  for shard in 1..=run.shard_count() {
+    if not run.has_shard(shard) { missing_shards.push(shard) }
+  }
+
+  RunView {
+    run_id,
+    machine_class: run.machine_class,
+    started_at: run.started_at,
+    shard_count: run.shard_count(),
+    missing_shards,
+  }
+}
+
+type PageSize = Int where 1 <= it <= 200
+
+data RunsWanted is http.Query {
+  machine_class: MachineClass?,
+  from: Text = "",
+  limit: PageSize = 50,
+}
+
+data RunsView { runs: List<RunView>, next: Text? }
+RunsView is Json { writes_null = true }
+
+// Lists runs, with the one that started last first.
+fn list_runs(_: Viewer, request: Request, wanted: RunsWanted) -> RunsView {
+  database.read(request, state => {
+    page = if wanted.machine_class is some(class) {
+      of_class = state.runs.all_by(it => it.class_and_start).under(class)
+      of_class.reversed().page(wanted.from, wanted.limit, (id, run) => some(run_view(id, run)))
+    } else {
+      all = state.runs.all_by(it => it.start)
+      all.reversed().page(wanted.from, wanted.limit, (id, run) => some(run_view(id, run)))
+    }
+
+    RunsView { runs: page.items, next: page.next }
+  })
+}
+
+fn show_run(_: Viewer, request: Request, run_id: RunId) -> RunView {
+  database.read(request, state => run_view(run_id, error.found(state.runs.get(run_id))))
+}
+
+data TimingsView is Json { time_ns: Nanoseconds, spread_ns: Nanoseconds }
+
+fn timings_view(timings: Timings) -> TimingsView {
+  TimingsView { time_ns: timings.fastest, spread_ns: timings.spread() }
+}
+
+data ShardView is Json { attempt: Int, results: Map<Text, TimingsView> }
+
+fn show_shard(_: Viewer, request: Request, run_id: RunId, shard: ShardNumber) -> http.Response {
+  database.read(request, state => {
+    stored = error.found(state.shards.get((run_id, shard)))
+    var view = ShardView { attempt: stored.attempt, results: Map() }
+    for name, timings in stored.results { view.results[name] = timings_view(timings) }
+    http.json_of(200, view)
+  })
+}
