@@ -1,0 +1,67 @@
+// Deciding which benchmarks slowed beyond their noise band.
+import ./results { Name, Nanoseconds, Results, Timings }
+
+// The slowdown that the lab always puts down to noise, in percent of the baseline's time.
+pub type Floor = Decimal(2) where 0 <= it <= 100
+
+pub data Measured { now: Timings, baseline: Timings, noise_band: Nanoseconds }
+
+pub type Verdict =
+  | flagged(Measured)
+  | passed(Measured)
+  | added(Timings)    // The baseline doesn't have this benchmark, or there's no baseline.
+  | removed(Timings)  // Only the baseline has it.
+
+pub type Verdicts = Map<Name, Verdict>
+
+// The spec's rule, in exact arithmetic. A floor's units are ten-thousandths.
+spec fn slowed_beyond_noise(now: Timings, baseline: Timings, floor: Floor) -> Bool {
+  slowdown = now.fastest.units - baseline.fastest.units
+  slowdown > now.slowest.units - now.fastest.units
+    and slowdown > baseline.slowest.units - baseline.fastest.units
+    and slowdown * 10_000 > baseline.fastest.units * floor.units
+}
+
+fn noise_band(now: Timings, baseline: Timings, floor: Floor) -> Nanoseconds {
+  // A slowdown is a whole number of units, so it exceeds the floor just when it exceeds the floor
+  // rounded down.
+  floor_units = i128(baseline.fastest.units) * i128(floor.units) / 10_000
+  max(max(now.spread(), baseline.spread()), Nanoseconds.units(Int(floor_units)))
+}
+
+fn verdict_on(now: Timings, baseline: Timings, floor: Floor) -> Verdict {
+  claim (result is :flagged(_)) == slowed_beyond_noise(now, baseline, floor)
+
+  // Nobody is sent to look for a slowdown if any timing was as fast as one of the baseline's.
+  claim if result is :flagged(_) { now.fastest > baseline.slowest }
+
+  measured = Measured { now, baseline, noise_band: noise_band(now, baseline, floor) }
+  slowdown = now.fastest - baseline.fastest
+  if slowdown > measured.noise_band { :flagged(measured) } else { :passed(measured) }
+}
+
+// Gives a verdict on each benchmark that either run has.
+pub fn judge(run: Results, baseline: Results, floor: Floor) -> Verdicts {
+  claim every name: Name { result.has(name) == (run.has(name) or baseline.has(name)) }
+  claim every name: Name {
+    (result.get(name) is some(:flagged(_)))
+      == (run.get(name) is some(now)
+        and baseline.get(name) is some(was)
+        and slowed_beyond_noise(now, was, floor))
+  }
+
+  var verdicts = Verdicts()
+  for name, now in run {
+    verdicts[name] = if baseline.get(name) is some(was) {
+      verdict_on(now, was, floor)
+    } else {
+      :added(now)
+    }
+  }
+
+  for name, was in baseline {
+    if not run.has(name) { verdicts[name] = :removed(was) }
+  }
+
+  verdicts
+}
