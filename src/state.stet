@@ -36,21 +36,32 @@ pub fn Run.has_shard(self, shard: Int) -> Bool {
   1 <= shard <= @shard_count() and @has_arrived[shard - 1]
 }
 
-pub fn Run.is_complete(self) -> Bool { @has_arrived.all(it => it) }
+pub fn Run.is_complete(self) -> Bool {
+  claim result == every shard in 1..=@shard_count() { @has_shard(shard) }
 
-pub data RunIndexes { start: store.Index<Int>, class_and_start: store.Index<(MachineClass, Int)> }
+  @has_arrived.all(it => it)
+}
 
-RunIndexes is store.Indexes<RunId, Run> {
+pub data RunIndexes {
+  start: store.Index<Int>,
+  class_and_start: store.Index<(MachineClass, Int)>,
+  complete: store.Index<(MachineClass, Int)>,  // the same keys, for complete runs alone
+}
+
+pub RunIndexes is store.Indexes<RunId, Run> {
   fn add_keys(edit self, _id: RunId, run: Run) {
     @start.add_unique(run.start_order)
     @class_and_start.add((run.machine_class, run.start_order))
+    if run.is_complete() { @complete.add((run.machine_class, run.start_order)) }
   }
 }
+
+pub type Runs = store.Table<RunId, Run, store.InMemory, RunIndexes>
 
 pub data Shard { attempt: Attempt, results: Results }
 
 pub type State {
-  pub runs: store.Table<RunId, Run, store.InMemory, RunIndexes> = store.Table(),
+  pub runs: Runs = store.Table(),
   pub shards: store.Table<(RunId, ShardNumber), Shard, store.OnDisk> = store.Table(),
   pub runs_started: Int = 0,
 }
