@@ -53,6 +53,7 @@ pub fn accept(edit state: State, upload: Upload, now: Moment) -> Outcome {
 
   if known_run is none { state.runs_started += 1 }
   run.has_arrived[upload.shard - 1] = true
+  run.revision += 1
   state.runs.put(upload.run_id, run)
   shard = Shard { attempt: upload.attempt, results: upload.results }
   state.shards.put((upload.run_id, upload.shard), shard)

@@ -2,6 +2,7 @@
 import server/saved_state { Tx }
 import server/store
 import ./results { Results }
+import ./verdicts { Floor, Verdicts }
 
 pub const max_shards = 1_000
 
@@ -28,6 +29,7 @@ pub data Run {
   started_at: Moment,
   has_arrived: List<Bool>,   // for each shard, with shard 1 first
   benchmark_count: Int = 0,  // the sum over its shards
+  revision: Int = 0,         // goes up whenever one of its shards is stored
 } where has_arrived.size <= max_shards
 
 pub fn Run.shard_count(self) -> Int { @has_arrived.size }
@@ -60,9 +62,19 @@ pub type Runs = store.Table<RunId, Run, store.InMemory, RunIndexes>
 
 pub data Shard { attempt: Attempt, results: Results }
 
+// What a comparison was worked out from. The first complete run of a class has no baseline.
+pub data Basis { revision: Int, baseline: Baseline? }
+pub data Baseline { run_id: RunId, revision: Int }
+
+pub data Comparison { basis: Basis, floor: Floor, flagged_count: Int, compared_at: Moment }
+
+// The tables that have a part for each benchmark are on disk.
 pub type State {
   pub runs: Runs = store.Table(),
   pub shards: store.Table<(RunId, ShardNumber), Shard, store.OnDisk> = store.Table(),
+  pub comparisons: store.Table<RunId, Comparison> = store.Table(),
+  pub verdicts: store.Table<RunId, Verdicts, store.OnDisk> = store.Table(),
+  pub due: store.Table<RunId, Moment> = store.Table(),  // the runs to compare, and since when
   pub runs_started: Int = 0,
 }
 
@@ -77,7 +89,7 @@ pub State is saved_state.Stored {
   // saved.
   fn rules(before: State, after: State, edit tx: Tx) {
     // A new table won't compile until it's listed here.
-    State { runs, shards, runs_started } = after
+    State { runs, shards, comparisons, verdicts: _, due: _, runs_started } = after
 
     attempts_rise = shards.all_changes(before.shards, (_, old_shard, new_shard) => {
       was = old_shard else return true
@@ -123,5 +135,37 @@ pub State is saved_state.Stored {
     )
 
     proved require kept_order
+
+    // An out-of-date comparison is recognized by its revisions, so they can't miss a change.
+    revisions_rise = shards.all_changes(before.shards, ((id, _), _, _) => {
+      run = runs.get(id) else return false
+      was = before.runs.get(id) else return true
+      run.revision > was.revision
+    })
+      and runs.all_changes(before.runs, (_, old_run, new_run) => {
+        was = old_run else return true
+        new_run is some(run) and run.revision >= was.revision
+      })
+
+    kept_revisions = tx.keeps_rule("storing a shard raises its run's revision", revisions_rise)
+    proved require kept_revisions
+
+    comparisons_are_fair = comparisons.all_changes(before.comparisons, (id, _, new_comparison) => {
+      comparison = new_comparison else return true
+      run = runs.get(id) else return false
+      used = comparison.basis.baseline else return run.is_complete()
+      baseline = runs.get(used.run_id) else return false
+      run.is_complete()
+        and baseline.is_complete()
+        and baseline.machine_class == run.machine_class
+        and baseline.start_order < run.start_order
+    })
+
+    kept_comparisons = tx.keeps_rule(
+      "only a complete run is compared, with an earlier complete run of its class",
+      comparisons_are_fair,
+    )
+
+    proved require kept_comparisons
   }
 }

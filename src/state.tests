@@ -25,20 +25,28 @@ fn may_edit_run(id: RunId, make_edit: fn(edit Run)) -> Bool {
   is_allowed(state => { expect state.runs.update(id, run => make_edit(edit run)) })
 }
 
+// The same, for an edit that goes with a new revision of run "b".
+fn may_revise(make_edit: fn(edit State)) -> Bool {
+  is_allowed(state => {
+    make_edit(edit state)
+    expect state.runs.update("b", run => { run.revision += 1 })
+  })
+}
+
 test "only a higher attempt replaces a shard" {
-  expect is_allowed(state => state.shards.put(("b", 1), shard_of(attempt: 3)))
-  expect not is_allowed(state => state.shards.put(("b", 1), shard_of(attempt: 1)))
-  expect not is_allowed(state => state.shards.remove(("b", 1)))
+  expect may_revise(state => state.shards.put(("b", 1), shard_of(attempt: 3)))
+  expect not may_revise(state => state.shards.put(("b", 1), shard_of(attempt: 1)))
+  expect not may_revise(state => state.shards.remove(("b", 1)))
 
   var other = shard_of(attempt: 2)
   other.results["sort"] = results.Timings { fastest: 1, slowest: 1 }
-  expect not is_allowed(state => state.shards.put(("b", 1), other))
+  expect not may_revise(state => state.shards.put(("b", 1), other))
 }
 
 test "a shard has arrived only if it's stored" {
   expect not may_edit_run("b", run => { run.has_arrived[1] = true })
   expect not may_edit_run("b", run => { run.has_arrived[0] = false })
-  expect is_allowed(state => {
+  expect may_revise(state => {
     state.runs.put("b", run_of(2, [true, true]))
     state.shards.insert(("b", 2), shard_of(attempt: 1))
   })
@@ -61,4 +69,38 @@ fn may_start_run(start_order: Int) -> Bool {
 test "a new run starts after all the others" {
   expect may_start_run(3) and not may_start_run(2) and not may_start_run(4)
   expect not is_allowed(state => { state.runs_started = 1 })
+}
+
+test "storing a shard raises its run's revision" {
+  expect not is_allowed(state => state.shards.put(("b", 1), shard_of(attempt: 3)))
+  expect not is_allowed(state => state.shards.put(("unknown", 1), shard_of(attempt: 1)))
+  expect not may_edit_run("b", run => { run.revision -= 1 })
+}
+
+// Adds a third run, "c", which is complete and of this class, and then saves a comparison.
+fn may_compare(id: RunId, baseline_id: RunId?, class_of_c: MachineClass = "arm") -> Bool {
+  is_allowed(state => {
+    state.runs.insert("c", Run { ..run_of(3, [true]), machine_class: class_of_c })
+    state.shards.insert(("c", 1), shard_of(attempt: 1))
+    state.runs_started = 3
+
+    basis = Basis {
+      revision: 0,
+      baseline: baseline_id.map(run_id => Baseline { run_id, revision: 0 }),
+    }
+
+    state.comparisons.put(id, Comparison {
+      basis,
+      floor: 2,
+      flagged_count: 0,
+      compared_at: Moment.epoch(),
+    })
+  })
+}
+
+test "only a complete run is compared, with an earlier complete run of its class" {
+  expect may_compare("a", none) and may_compare("c", "a")
+  expect not may_compare("b", none) and not may_compare("b", "a") and not may_compare("c", "b")
+  expect not may_compare("a", "c") and not may_compare("a", "a")
+  expect not may_compare("c", "a", class_of_c: "x86")
 }

@@ -1,0 +1,94 @@
+// Comparing a run with its baseline, and knowing when that has to be done again.
+//
+// A comparison is worked out from a snapshot, outside any change, so uploads may arrive meanwhile.
+// It records the revisions of the runs that it read, and counts only while those are the latest.
+import ./baselines { baseline_of, may_be_baseline, successor_of }
+import ./results { Results }
+import ./state { Baseline, Basis, Comparison, Run, RunId, Runs, State }
+import ./verdicts { Floor, Verdicts }
+
+// Whether this is the basis that the spec asks for, apart from the baseline being the most recent.
+spec fn is_sound(basis: Basis, runs: Runs, id: RunId) -> Bool {
+  runs.row(id) is some(run)
+    and run.is_complete()
+    and basis.revision == run.revision
+    and if basis.baseline is some(used) {
+      runs.row(used.run_id) is some(baseline)
+        and may_be_baseline(baseline, run)
+        and used.revision == baseline.revision
+    } else {
+      every other_id: RunId {
+        not (runs.row(other_id) is some(other) and may_be_baseline(other, run))
+      }
+    }
+}
+
+// Returns what a comparison of this run has to be based on now, or none if it isn't complete.
+fn basis_of(runs: Runs, id: RunId) -> Basis? {
+  claim (result is not none) == (runs.row(id) is some(run) and run.is_complete())
+  claim if result is some(basis) { is_sound(basis, runs, id) }
+
+  run = try runs.get(id)
+  if not run.is_complete() { return none }
+  (run_id, baseline) = baseline_of(runs, run)
+    else return Basis { revision: run.revision, baseline: none }
+  Basis { revision: run.revision, baseline: Baseline { run_id, revision: baseline.revision } }
+}
+
+// Returns the run's comparison, unless it has none yet or an upload has made it out of date.
+pub fn current(state: State, id: RunId) -> Comparison? {
+  claim if result is some(comparison) { is_sound(comparison.basis, state.runs, id) }
+
+  comparison = try state.comparisons.get(id)
+  if basis_of(state.runs, id) == comparison.basis { comparison } else { none }
+}
+
+// Call this once a shard of the run has been stored. It marks the runs whose verdicts that can
+// change, and returns them.
+pub fn mark_due(edit state: State, id: RunId, now: Moment) -> List<RunId> {
+  run = state.runs.get(id) else panic("a stored shard has a run")
+  if not run.is_complete() { return [] }
+
+  var affected: List<RunId> = [id]
+  if successor_of(state.runs, run) is some(successor) { affected.push(successor) }
+  for due_id in affected { state.due.put(due_id, now) }
+  affected
+}
+
+// A comparison that hasn't been saved yet.
+pub type Draft { run_id: RunId, basis: Basis, floor: Floor, flagged_count: Int, verdicts: Verdicts }
+
+// Compares the run with its baseline, or returns none if that isn't due.
+pub fn draft(state: State, id: RunId, floor: Floor) -> Draft? {
+  if not state.due.has(id) { return none }
+  basis = basis_of(state.runs, id) else panic("a run that's due is complete")
+  baseline = if basis.baseline is some(used) { results_of(state, used.run_id) } else { Results() }
+  judged = verdicts.judge(results_of(state, id), baseline, floor)
+  flagged_count = judged.count((_, verdict) => verdict is :flagged(_))
+  Draft { run_id: id, basis, floor, flagged_count, verdicts: judged }
+}
+
+// Returns the results of all of a run's shards. If several timed one benchmark, they all count.
+fn results_of(state: State, id: RunId) -> Results {
+  var pooled = Results()
+  for row in state.shards.all().under(id) {
+    for name, timings in row.value().results { results.add(edit pooled, name, timings) }
+  }
+
+  pooled
+}
+
+// Saves the draft, unless an upload has made it out of date. The run then stays due.
+pub fn save(edit state: State, finished: Draft, now: Moment) {
+  id = finished.run_id
+  if not state.due.has(id) or basis_of(state.runs, id) != finished.basis { return }
+
+  state.due.remove(id)
+  state.verdicts.put(id, finished.verdicts)
+  state.comparisons.put(id, Comparison {
+    basis: finished.basis,
+    floor: finished.floor,
+    flagged_count: finished.flagged_count,
+    compared_at: now,
+  })
+}

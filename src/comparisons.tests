@@ -1,0 +1,83 @@
+import ./results { Timing, Timings }
+import ./shards { Upload }
+import ./state { Attempt, ShardNumber }
+
+const now = Moment.epoch()
+
+// Uploads one of a run's two shards, in which the benchmark "sort" took this long.
+fn upload(edit state: State, run_id: RunId, shard: ShardNumber, attempt: Attempt, time: Timing) {
+  timed: Results = Map.of_pairs([("sort", Timings { fastest: time, slowest: time })])
+  sent = Upload { run_id, machine_class: "arm", shard, shard_count: 2, attempt, results: timed }
+  expect shards.accept(edit state, sent, now) is :stored
+  _ = mark_due(edit state, run_id, now)
+}
+
+fn upload_run(edit state: State, run_id: RunId, time: Timing, attempt: Attempt = 1) {
+  upload(edit state, run_id, 1, attempt, time)
+  upload(edit state, run_id, 2, attempt, time)
+}
+
+fn draft_of(state: State, id: RunId) -> Draft { draft(state, id, floor: 2) else panic("it's due") }
+
+fn compare_all(edit state: State) {
+  for id in state.due.all().keys() { save(edit state, draft_of(state, id), now) }
+}
+
+test "a run is compared only once it's complete" {
+  var state = State {}
+  upload_run(edit state, "a", 100)
+  upload(edit state, "b", 2, 1, 200)
+  compare_all(edit state)
+  expect current(state, "a") is some(first) and first.basis.baseline is none
+  expect current(state, "b") is none
+
+  upload(edit state, "b", 1, 1, 200)
+  compare_all(edit state)
+  expect current(state, "b")?.flagged_count == 1
+}
+
+test "a benchmark that several shards timed has the spread of them all" {
+  var state = State {}
+  upload_run(edit state, "a", 100)
+  upload(edit state, "b", 1, 1, 200)
+  upload(edit state, "b", 2, 1, 300)
+  compare_all(edit state)
+  expect current(state, "b")?.flagged_count == 0
+}
+
+test "a late retry of a run or of its baseline withdraws the verdicts until they're redone" {
+  var state = State {}
+  upload_run(edit state, "a", 100)
+  upload_run(edit state, "b", 200)
+  compare_all(edit state)
+
+  upload_run(edit state, each("a", "b"), time: 150, attempt: 2)
+  expect current(state, "b") is none
+  compare_all(edit state)
+  expect current(state, "b")?.flagged_count == 1
+}
+
+test "a run that completes late becomes the next run's baseline" {
+  var state = State {}
+  upload_run(edit state, "a", 100)
+  upload(edit state, "b", 1, 1, 200)
+  upload_run(edit state, "c", 200)
+  compare_all(edit state)
+  expect current(state, "c")?.flagged_count == 1
+
+  upload(edit state, "b", 2, 1, 200)
+  expect current(state, "c") is none
+  compare_all(edit state)
+  expect current(state, "c")?.basis.baseline?.run_id == "b"
+  expect current(state, "b")?.flagged_count == 1 and current(state, "c")?.flagged_count == 0
+}
+
+test "a draft isn't saved if a retry arrives while it's being worked out" {
+  var state = State {}
+  upload_run(edit state, "a", 100)
+  upload_run(edit state, "b", 200)
+  overtaken = draft_of(state, "b")
+  upload(edit state, each("a", "b"), 1, 2, 150)
+  save(edit state, overtaken, now)
+  expect state.due.has("b") and not state.verdicts.has("b")
+}
