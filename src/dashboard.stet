@@ -4,8 +4,10 @@ import json { Json }
 import server/http { Request }
 import server/verbs { Verbs }
 import ./access { Viewer }
+import ./comparisons
 import ./results { Nanoseconds, Timings }
-import ./state { database, MachineClass, Run, RunId, ShardNumber }
+import ./state { database, Comparison, MachineClass, Run, RunId, ShardNumber, State }
+import ./verdicts { Floor }
 
 pub fn add_routes(edit router: http.Router<Text>) {
   router.with(http.Options { caller_kinds: ["_", "team_key"] }, group => {
@@ -15,18 +17,49 @@ pub fn add_routes(edit router: http.Router<Text>) {
   })
 }
 
+data ComparisonView {
+  baseline_run_id: Text?,
+  floor_percent: Floor,
+  flagged_count: Int,
+  compared_at: Moment,
+}
+
+ComparisonView is Json { writes_null = true }
+
+fn comparison_view(comparison: Comparison) -> ComparisonView {
+  ComparisonView {
+    baseline_run_id: comparison.basis.baseline?.run_id,
+    floor_percent: comparison.floor,
+    flagged_count: comparison.flagged_count,
+    compared_at: comparison.compared_at,
+  }
+}
+
+type Status = incomplete | comparing | compared
+
 data RunView is Json {
   run_id: Text,
   machine_class: Text,
   started_at: Moment,
   shard_count: Int,
   missing_shards: List<Int>,
+  status: Status,
+  comparison: ComparisonView?,
 }
 
-fn run_view(run_id: RunId, run: Run) -> RunView {
+fn run_view(state: State, run_id: RunId, run: Run) -> RunView {
   var missing_shards = List<Int>()
   for shard in 1..=run.shard_count() {
     if not run.has_shard(shard) { missing_shards.push(shard) }
+  }
+
+  comparison = comparisons.current(state, run_id)
+  status: Status = if not run.is_complete() {
+    :incomplete
+  } else if comparison is none {
+    :comparing
+  } else {
+    :compared
   }
 
   RunView {
@@ -35,6 +68,8 @@ fn run_view(run_id: RunId, run: Run) -> RunView {
     started_at: run.started_at,
     shard_count: run.shard_count(),
     missing_shards,
+    status,
+    comparison: comparison.map(it => comparison_view(it)),
   }
 }
 
@@ -54,10 +89,11 @@ fn list_runs(_: Viewer, request: Request, wanted: RunsWanted) -> RunsView {
   database.read(request, state => {
     page = if wanted.machine_class is some(class) {
       of_class = state.runs.all_by(it => it.class_and_start).under(class)
-      of_class.reversed().page(wanted.from, wanted.limit, (id, run) => some(run_view(id, run)))
+      of_class.reversed()
+        .page(wanted.from, wanted.limit, (id, run) => some(run_view(state, id, run)))
     } else {
       all = state.runs.all_by(it => it.start)
-      all.reversed().page(wanted.from, wanted.limit, (id, run) => some(run_view(id, run)))
+      all.reversed().page(wanted.from, wanted.limit, (id, run) => some(run_view(state, id, run)))
     }
 
     RunsView { runs: page.items, next: page.next }
@@ -65,7 +101,7 @@ fn list_runs(_: Viewer, request: Request, wanted: RunsWanted) -> RunsView {
 }
 
 fn show_run(_: Viewer, request: Request, run_id: RunId) -> RunView {
-  database.read(request, state => run_view(run_id, error.found(state.runs.get(run_id))))
+  database.read(request, state => run_view(state, run_id, error.found(state.runs.get(run_id))))
 }
 
 data TimingsView is Json { time_ns: Nanoseconds, spread_ns: Nanoseconds }

@@ -9,18 +9,24 @@ import server/http
 import server/members
 import server/saved_state
 import server/saved_state_disk
+import server/work_queue
 import ./access { admin_role }
 import ./accounts
+import ./background
 import ./dashboard
 import ./keys
 import ./state { database }
 import ./upload
+import ./verdicts { Floor }
 
-fn add_routes(edit router: http.Router<Text>) {
+const default_floor: Floor = 2
+
+fn add_routes(edit router: http.Router<Text>, floor: Floor) {
   accounts.add_routes(edit router)
   keys.add_routes(edit router)
   upload.add_routes(edit router)
   dashboard.add_routes(edit router)
+  background.add_tasks(edit router, floor)
   router.health("/healthz", () => true)
 }
 
@@ -32,11 +38,14 @@ fn main() {
   system.private_file_modes()  // so that this machine's other users can't read what it saves
   host = settings.host("HOST") else "127.0.0.1"
   port = settings.port("PORT") else 8080
+  floor = settings.parsed("FLOOR_PERCENT", verdicts.parse_floor, "0 to 100, to two decimal places")
+    else default_floor
   http_config = http.Config { max_body: 65_536, staff_role: admin_role }
 
   // Check the settings first, since opening the data may upgrade it, and that can't be undone.
   http_config.validate(host)
-  with saved_state.Store = saved_state_disk.open(database) {
+  with saved_state.Store = saved_state_disk.open(database),
+      background.Queue = work_queue.new(background.queue_capacity) {
     members.add_admin_from_env("ADMIN_NAME", "ADMIN_PASSWORD", database, role: admin_role)
     cores.each(config.core_count(port), _ => {
       http.serve(
@@ -45,7 +54,7 @@ fn main() {
         http_config,
         sign_in,
         http.coded_errors,
-        add_routes,
+        router => add_routes(edit router, floor),
         store: database.upkeep(),
       )
     })

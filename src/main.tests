@@ -1,6 +1,6 @@
 // These tests run the real server on a simulated network, disk and clock.
 import multipart
-import server/scenarios { anonymous, power_loss, start, wait }
+import server/scenarios { anonymous, power_loss, run_command, start, wait }
 import ./lab { Form, holder_of, log_in, new_key, send, send_parts }
 
 with scenarios
@@ -198,5 +198,66 @@ test "only the dashboard and the admin can read" {
       expect anonymous().get(path).status() == 401 and machine.get(path).status() == 403
       expect viewer.get(path).status() == 200 and admin.get(path).status() == 200
     }
+  })
+}
+
+test "a run is compared in the background as soon as its last shard arrives" {
+  with_server(() => {
+    admin = log_in()
+    machine = new_key(admin, "machine")
+    _ = send(machine, Form { run_id: "a" })
+    _ = send(machine, Form { run_id: "b", shard_count: "2", rows: "sort,103" })
+    wait(1m)
+    expect admin.get("/runs/a").json_at("comparison.baseline_run_id") == "null"
+    expect admin.get("/runs/b").text_at("status") == "incomplete"
+
+    _ = send(machine, Form { run_id: "b", shard: "2", shard_count: "2", rows: "" })
+    wait(1s)
+    run = admin.get("/runs/b")
+    expect run.text_at("status") == "compared" and run.text_at("comparison.baseline_run_id") == "a"
+    expect run.int_at("comparison.flagged_count") == 1
+  })
+}
+
+test "the lab's floor is a setting" {
+  scenarios.run(main, settings: lab.admin_settings + ["FLOOR_PERCENT=7.5"], () => {
+    admin = log_in()
+    machine = new_key(admin, "machine")
+    _ = send(machine, Form { run_id: "a", rows: "sort,100\nhash,100" })
+    _ = send(machine, Form { run_id: "b", rows: "sort,107.5\nhash,107.6" })
+    wait(1s)
+    run = admin.get("/runs/b")
+    expect run.int_at("comparison.flagged_count") == 1
+    expect run.json_at("comparison.floor_percent") == "7.50"
+  })
+}
+
+test "the server doesn't start with a bad floor" {
+  setting = "FLOOR_PERCENT={each("-1", "101", "2%")}"
+  scenarios.run(main, autostart: false, settings: [setting], () => {
+    expect run_command("").exit_code == 2
+  })
+}
+
+// This runs many times, with a crash, a power loss, a full disk or a failed sync at each write.
+test "whatever fails, an acknowledged shard is kept and each complete run gets compared" {
+  with_server(() => {
+    admin = log_in()
+    machine = new_key(admin, "machine")
+    _ = send(machine, Form { run_id: "a", rows: "sort,200" })
+    _ = send(machine, Form { run_id: "b", rows: "sort,200" })
+    wait(1s)
+
+    reply = simulate(() => {
+      sent = send(machine, Form { run_id: "a", attempt: "2", rows: "sort,100" })
+      wait(1s)
+      sent
+    })
+
+    wait(2m)
+    is_stored = admin.get("/runs/a/shards/1").int_at("attempt") == 2
+    if reply.end is :status(200) { expect is_stored }
+    expect admin.get("/runs/a").text_at("status") == "compared"
+    expect admin.get("/runs/b").int_at("comparison.flagged_count") == if is_stored { 1 } else { 0 }
   })
 }

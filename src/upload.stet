@@ -5,6 +5,8 @@ import multipart
 import server/http { Request }
 import server/verbs { Verbs }
 import ./access { Machine }
+import ./background
+import ./comparisons
 import ./results
 import ./shards { Outcome, Refusal, Upload }
 import ./state { database, MachineClass, RunId, ShardNumber }
@@ -27,12 +29,19 @@ data Receipt is Json { outcome: Outcome, is_run_complete: Bool }
 // An upload can be sent any number of times, so it needs no idempotency key.
 fn upload_shard(machine: Machine, edit out: http.Stream, request: Request) {
   upload = read_form(edit out, request)
-  receipt = database.change(machine.signed_in, (state, tx) => {
+  (receipt, due_ids) = database.change(machine.signed_in, (state, tx) => {
     outcome = shards.accept(edit state, upload, tx.now) catch refusal { fail error_for(refusal) }
+    due: List<RunId> = if outcome is :stored {
+      comparisons.mark_due(edit state, upload.run_id, tx.now)
+    } else {
+      []
+    }
+
     run = state.runs.get(upload.run_id) else panic("an accepted upload has a run")
-    Receipt { outcome, is_run_complete: run.is_complete() }
+    (Receipt { outcome, is_run_complete: run.is_complete() }, due)
   })
 
+  for id in due_ids { background.enqueue(id) }
   out.send(http.json_of(200, receipt))
 }
 

@@ -1,8 +1,12 @@
 // Deciding which benchmarks slowed beyond their noise band.
 import ./results { Name, Nanoseconds, Results, Timings }
 
+pub type Percent = Decimal(2)
+
 // The slowdown that the lab always puts down to noise, in percent of the baseline's time.
-pub type Floor = Decimal(2) where 0 <= it <= 100
+pub type Floor = Percent where 0 <= it <= 100
+
+pub fn parse_floor(text: Str) -> Floor? { Floor.of(try Percent.read(text)) }
 
 pub data Measured { now: Timings, baseline: Timings, noise_band: Nanoseconds }
 

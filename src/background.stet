@@ -1,0 +1,52 @@
+// Runs comparisons in the background.
+//
+// The queue is in memory, so it only makes a comparison start promptly. What's still to be done is
+// in the State's `due` table, which is saved along with the upload that caused it.
+import tasks
+import server/http
+import server/rules
+import server/store
+import server/work_queue
+import ./comparisons
+import ./state { database, RunId }
+import ./verdicts { Floor }
+
+pub locked port Queue = work_queue.Queue<RunId, ()>
+
+pub const queue_capacity = 10_000
+const worker_count = 2
+const sweep_interval = 30s
+
+pub fn add_tasks(edit router: http.Router<Text>, floor: Floor) {
+  router.background(() => {
+    tasks.each_index(worker_count, _ => work_queue.worker(Queue, id => compare(id, floor)))
+  })
+
+  router.background(sweep)
+}
+
+// Has the workers compare a run that has just become due.
+pub fn enqueue(id: RunId) {
+  work_queue.add(Queue, id) catch e { Log.line("a comparison is left for the next sweep: {e}") }
+}
+
+fn compare(id: RunId, floor: Floor) {
+  draft =
+    store.read_state(database.state(), state => comparisons.draft(state, id, floor)) else return
+  database.change(rules.no_caller(), (state, tx) => comparisons.save(edit state, draft, tx.now))
+}
+
+// Picks up the comparisons that were lost in a restart, didn't fit in the queue, or failed.
+fn sweep() {
+  while not tasks.is_canceled() {
+    due_ids = database.state().due.all().keys()
+    for id in due_ids {
+      work_queue.call(Queue, id) catch e {
+        if tasks.is_canceled() { return }
+        Log.line("couldn't compare run {id}, so it will be tried again: {e}")
+      }
+    }
+
+    _ = tasks.sleep(sweep_interval)
+  }
+}
