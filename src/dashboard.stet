@@ -7,13 +7,14 @@ import ./access { Viewer }
 import ./comparisons
 import ./results { Nanoseconds, Timings }
 import ./state { database, Comparison, MachineClass, Run, RunId, ShardNumber, State }
-import ./verdicts { Floor }
+import ./verdicts { Floor, Verdict }
 
 pub fn add_routes(edit router: http.Router<Text>) {
   router.with(http.Options { caller_kinds: ["_", "team_key"] }, group => {
     group.read("GET /runs", list_runs)
     group.read("GET /runs/:run_id", show_run)
     group.read("GET /runs/:run_id/shards/:shard", show_shard)
+    group.read("GET /runs/:run_id/verdicts", show_verdicts)
   })
 }
 
@@ -118,5 +119,65 @@ fn show_shard(_: Viewer, request: Request, run_id: RunId, shard: ShardNumber) ->
     var view = ShardView { attempt: stored.attempt, results: Map() }
     for name, timings in stored.results { view.results[name] = timings_view(timings) }
     http.json_of(200, view)
+  })
+}
+
+data VerdictView is Json {
+  benchmark: Text,
+  verdict: Text,
+  run: TimingsView? = none,
+  baseline: TimingsView? = none,
+  slowdown_ns: Nanoseconds? = none,
+  noise_band_ns: Nanoseconds? = none,
+}
+
+fn verdict_view(benchmark: Str, verdict: Verdict) -> VerdictView {
+  match verdict {
+    :flagged(measured) | :passed(measured) => VerdictView {
+      benchmark,
+      verdict: if verdict is :flagged(_) { "flagged" } else { "passed" },
+      run: timings_view(measured.now),
+      baseline: timings_view(measured.baseline),
+      slowdown_ns: measured.slowdown(),
+      noise_band_ns: measured.noise_band,
+    }
+    :added(timings) => VerdictView { benchmark, verdict: "added", run: timings_view(timings) }
+    :removed(timings) => VerdictView {
+      benchmark,
+      verdict: "removed",
+      baseline: timings_view(timings),
+    }
+  }
+}
+
+data VerdictsWanted is http.Query { only_flagged: Bool = false }
+data VerdictsView is Json { comparison: ComparisonView, verdicts: List<VerdictView> }
+
+// Verdicts that aren't ready get an error, since an empty list would say that nothing has slowed.
+fn show_verdicts(
+  _: Viewer,
+  request: Request,
+  run_id: RunId,
+  wanted: VerdictsWanted,
+) -> http.Response {
+  database.read(request, state => {
+    run = error.found(state.runs.get(run_id))
+    if not run.is_complete() {
+      fail error.conflict("some shards are missing", code: "incomplete")
+    }
+
+    comparison = comparisons.current(state, run_id)
+      else fail error.conflict("the run is being compared", code: "comparing")
+
+    stored = state.verdicts.get(run_id) else panic("a comparison is saved with its verdicts")
+    var views = List<VerdictView>()
+    for name, verdict in stored {
+      if verdict is :flagged(_) or not wanted.only_flagged {
+        views.push(verdict_view(name, verdict))
+      }
+    }
+
+    views.sort_by(view => view.benchmark[..])
+    http.json_of(200, VerdictsView { comparison: comparison_view(comparison), verdicts: views })
   })
 }

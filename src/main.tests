@@ -1,6 +1,6 @@
 // These tests run the real server on a simulated network, disk and clock.
 import multipart
-import server/scenarios { anonymous, power_loss, run_command, start, wait }
+import server/scenarios { anonymous, power_loss, run_command, set_disk_fault, start, wait }
 import ./lab { Form, holder_of, log_in, new_key, send, send_parts }
 
 with scenarios
@@ -194,7 +194,8 @@ test "only the dashboard and the admin can read" {
     admin = log_in()
     (machine, viewer) = (new_key(admin, "machine"), new_key(admin, "dashboard"))
     _ = send(machine, Form {})
-    for path in ["/runs", "/runs/r1", "/runs/r1/shards/1"] {
+    wait(1s)
+    for path in ["/runs", "/runs/r1", "/runs/r1/shards/1", "/runs/r1/verdicts"] {
       expect anonymous().get(path).status() == 401 and machine.get(path).status() == 403
       expect viewer.get(path).status() == 200 and admin.get(path).status() == 200
     }
@@ -259,5 +260,53 @@ test "whatever fails, an acknowledged shard is kept and each complete run gets c
     if reply.end is :status(200) { expect is_stored }
     expect admin.get("/runs/a").text_at("status") == "compared"
     expect admin.get("/runs/b").int_at("comparison.flagged_count") == if is_stored { 1 } else { 0 }
+  })
+}
+
+test "the dashboard reads each benchmark's verdict, or just the flagged ones" {
+  with_server(() => {
+    admin = log_in()
+    (machine, viewer) = (new_key(admin, "machine"), new_key(admin, "dashboard"))
+    _ = send(machine, Form { run_id: "a", rows: "sort,100\nsort,104\nhash,50\ngone,1" })
+    _ = send(machine, Form { run_id: "b", shard_count: "2", rows: "sort,120\nsort,121" })
+    early = viewer.get("/runs/b/verdicts")
+    expect early.status() == 409 and early.text_at("error") == "incomplete"
+    expect viewer.get("/runs/c/verdicts").status() == 404
+
+    _ = send(machine, Form { run_id: "b", shard: "2", shard_count: "2", rows: "new,7\nhash,49" })
+    wait(1s)
+    all = viewer.get("/runs/b/verdicts")
+    expect all.text_at("comparison.baseline_run_id") == "a" and all.int_at("verdicts.size") == 4
+    expect all.json_at("verdicts.0")
+      == `{"benchmark":"gone","verdict":"removed","baseline":{"time_ns":1.000,"spread_ns":0.000}}`
+    expect all.text_at("verdicts.1.verdict") == "passed"
+    expect all.json_at("verdicts.1.slowdown_ns") == "-1.000"
+    expect all.json_at("verdicts.2")
+      == `{"benchmark":"new","verdict":"added","run":{"time_ns":7.000,"spread_ns":0.000}}`
+
+    expect viewer.get("/runs/b/verdicts?only_flagged=true").json_at("verdicts")
+      == `[{"benchmark":"sort","verdict":"flagged","run":{"time_ns":120.000,"spread_ns":1.000},`
+        + `"baseline":{"time_ns":100.000,"spread_ns":4.000},`
+        + `"slowdown_ns":20.000,"noise_band_ns":4.000}]`
+  })
+}
+
+test "while a retry is being compared, the dashboard doesn't get the old verdicts" {
+  with_server(() => {
+    admin = log_in()
+    machine = new_key(admin, "machine")
+    _ = send(machine, Form { run_id: "a", rows: "sort,100" })
+    _ = send(machine, Form { run_id: "b", rows: "sort,100" })
+    wait(1s)
+    expect admin.get("/runs/b/verdicts").text_at("verdicts.0.verdict") == "passed"
+
+    set_disk_fault(:slow(5s))
+    expect send(machine, Form { run_id: "b", attempt: "2", rows: "sort,200" }).status() == 200
+    expect admin.get("/runs/b").text_at("status") == "comparing"
+    expect admin.get("/runs/b/verdicts").text_at("error") == "comparing"
+
+    set_disk_fault(:ok)
+    wait(1m)
+    expect admin.get("/runs/b/verdicts").text_at("verdicts.0.verdict") == "flagged"
   })
 }

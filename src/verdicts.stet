@@ -10,6 +10,8 @@ pub fn parse_floor(text: Str) -> Floor? { Floor.of(try Percent.read(text)) }
 
 pub data Measured { now: Timings, baseline: Timings, noise_band: Nanoseconds }
 
+pub fn Measured.slowdown(self) -> Nanoseconds { @now.fastest - @baseline.fastest }
+
 pub type Verdict =
   | flagged(Measured)
   | passed(Measured)
@@ -40,8 +42,7 @@ fn verdict_on(now: Timings, baseline: Timings, floor: Floor) -> Verdict {
   claim if result is :flagged(_) { now.fastest > baseline.slowest }
 
   measured = Measured { now, baseline, noise_band: noise_band(now, baseline, floor) }
-  slowdown = now.fastest - baseline.fastest
-  if slowdown > measured.noise_band { :flagged(measured) } else { :passed(measured) }
+  if measured.slowdown() > measured.noise_band { :flagged(measured) } else { :passed(measured) }
 }
 
 // Gives a verdict on each benchmark that either run has.
