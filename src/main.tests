@@ -1,7 +1,11 @@
 // These tests run the real server on a simulated network, disk and clock.
 import multipart
-import server/scenarios { anonymous, power_loss, run_command, set_disk_fault, start, wait }
+import tasks
+import server/scenarios {
+  TestClient, anonymous, power_loss, run_command, set_disk_fault, start, wait,
+}
 import ./lab { Form, holder_of, log_in, new_key, send, send_parts }
+import ./model { RunNumber, Sent }
 
 with scenarios
 
@@ -308,5 +312,99 @@ test "while a retry is being compared, the dashboard doesn't get the old verdict
     set_disk_fault(:ok)
     wait(1m)
     expect admin.get("/runs/b/verdicts").text_at("verdicts.0.verdict") == "flagged"
+  })
+}
+
+fn form_of(sent: Sent) -> Form {
+  Form {
+    run_id: "r{sent.run}",
+    machine_class: model.class_of(sent.run),
+    shard: "{sent.shard()}",
+    shard_count: "{model.shard_count_of(sent.run)}",
+    attempt: "{sent.attempt}",
+    rows: sent.rows.map(((benchmark, time)) => "{benchmark.name},{time}\n").join(""),
+  }
+}
+
+fn expect_as_in_model(viewer: TestClient, log: [Sent], run: RunNumber) {
+  for shard in 1..=model.shard_count_of(run) {
+    stored = viewer.get("/runs/r{run}/shards/{shard}")
+    match model.kept(log, run, shard) {
+      some(sent) => expect stored.int_at("attempt") == sent.attempt
+      none => expect stored.status() == 404
+    }
+  }
+
+  reply = viewer.get("/runs/r{run}/verdicts")
+  if not model.is_complete(log, run) {
+    expect reply.text_at("error")
+      == if log.any(it => it.run == run) { "incomplete" } else { "not_found" }
+    return
+  }
+
+  baseline = model.baseline(log, run).map(other => "\"r{other}\"") else "null"
+  expect reply.json_at("comparison.baseline_run_id") == baseline
+
+  lines = List.filled_by(reply.int_at("verdicts.size"), i => {
+    "{reply.text_at("verdicts.{i}.benchmark")} {reply.text_at("verdicts.{i}.verdict")}"
+  })
+
+  expect lines == model.verdicts(log, run)
+  expect reply.int_at("comparison.flagged_count") == lines.count(line => line.ends_with("flagged"))
+}
+
+// Each upload has a flag that says whether to look at every run after it.
+test "the service agrees with a plain model of the spec" (steps: List<(Sent, Bool)>) {
+  set_time_limit(5m)
+  with_server(() => {
+    admin = log_in()
+    machine = new_key(admin, "machine")
+    var log = List<Sent>()
+    for i, (sent, looks) in steps {
+      reply = send(machine, form_of(sent))
+      if reply.status() != 200 {
+        expect reply.text_at("error") == "other_results"
+        expect model.kept(log, sent.run, sent.shard()) is some(first)
+          and first.attempt == sent.attempt
+          and first.rows != sent.rows
+      }
+
+      log.push(sent)
+      if looks or i == steps.size - 1 {
+        wait(100ms)
+        for run in 0..=4 { expect_as_in_model(admin, log, run) }
+      }
+    }
+  })
+}
+
+// `simulate` runs this many times, with the server's tasks in a different order each time.
+test "shards and retries that arrive at once end up as if they'd come one by one" {
+  with_server(() => {
+    admin = log_in()
+    machine = new_key(admin, "machine")
+
+    // These two fix the order in which the runs start.
+    first: List<Sent> = [
+      Sent { run: 1, pick: 0, attempt: 0, rows: [(:sort, 110)] },
+      Sent { run: 3, pick: 0, attempt: 0, rows: [(:sort, 100)] },
+    ]
+
+    racing: List<Sent> = [
+      Sent { run: 3, pick: 1, attempt: 0, rows: [(:hash, 110)] },
+      Sent { run: 3, pick: 0, attempt: 2, rows: [(:sort, 105)] },
+      Sent { run: 3, pick: 0, attempt: 1, rows: [(:sort, 101)] },
+      Sent { run: 1, pick: 1, attempt: 0, rows: [(:hash, 109)] },
+      Sent { run: 1, pick: 0, attempt: 1, rows: [(:sort, 100)] },
+    ]
+
+    for sent in first { expect send(machine, form_of(sent)).status() == 200 }
+    statuses =
+      simulate(only: [], () => tasks.map(racing, sent => send(machine, form_of(sent)).status()))
+    expect statuses.all(status => status == 200)
+
+    wait(1s)
+    for run in [1, 3] { expect_as_in_model(admin, first + racing, run) }
+    expect model.verdicts(first + racing, 3) == ["hash passed", "sort flagged"]
   })
 }
