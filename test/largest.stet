@@ -1,0 +1,115 @@
+// Sends the built server the largest uploads and runs that it allows, over real sockets, and checks
+// that what it stored survives a kill.
+import exec
+import json { Json }
+import multipart
+import settings
+import tasks
+import unix
+import web
+
+data Token is Json { token: Text }
+data Key is Json { key: Text }
+data Comparison is Json { flagged_count: Int }
+data Run is Json { status: Text, comparison: Comparison? }
+data Verdict is Json { benchmark: Text }
+data Verdicts is Json { verdicts: List<Verdict> }
+data Time is Json {}
+data Shard is Json { results: Map<Text, Time> }
+
+const max_benchmarks = 50_000
+const max_shards = 1_000
+const max_file_bytes = (32 << 20) - 1_000  // The rest of the form needs a little room.
+const header = "benchmark,nanoseconds\n"
+
+// Starts the server, and waits until it says that it's ready.
+fn start() -> exec.Child {
+  program = settings.program("PROGRAM") else panic("PROGRAM isn't set")
+  options = exec.Start {
+    output: :pipe,
+    error: :inherit,
+    settings: [
+      exec.EnvVar { name: "ADMIN_NAME", value: "admin" },
+      exec.EnvVar { name: "ADMIN_PASSWORD", value: "a long password" },
+    ],
+    overrides: exec.any_environment(),
+  }
+
+  :started(server) = exec.start(program, options) else panic("the server didn't start")
+  if Exec.stream(server, :output)?.next() is none { panic("the server didn't start") }
+  server
+}
+
+// Returns a row for each of these benchmarks, with the longest name allowed.
+fn rows(from: Int, to: Int, time: Int) -> Text {
+  var text = ""
+  for i in from..to { text.add("{i.zero_pad(256)},{time}\n") }
+  text
+}
+
+fn upload(machine: web.Client, run_id: Str, shard: Int, count: Int, attempt: Int, file: Str) {
+  form = multipart.encode([
+    :field("run_id", run_id),
+    :field("machine_class", "arm"),
+    :field("shard", "{shard}"),
+    :field("shard_count", "{count}"),
+    :field("attempt", "{attempt}"),
+    :file("results", "results.csv", "text/csv", file),
+  ])
+
+  body = web.Body.bytes(form.content_type, form.body)
+  _ = machine.request("/shards", web.Request { method: "POST", body, timeout: 2m })
+}
+
+fn get<T: Json + Owned>(admin: web.Client, path: Url) -> T {
+  json.decode<T>(admin.request(path, web.Request { max_body: 64 << 20, timeout: 2m }).body)
+}
+
+fn flagged_count(admin: web.Client, run_id: Str) -> Int {
+  for _ in 0..600 {
+    if get<Run>(admin, "/runs/{run_id}").comparison is some(done) { return done.flagged_count }
+    _ = tasks.sleep(100ms)
+  }
+
+  panic("the run wasn't compared")
+}
+
+fn main() {
+  url = settings.url("URL") else panic("URL isn't set")
+  var server = start(), admin = web.Client { site: web.site(url) }, machine = copy admin
+  token = admin.post_json<Token>("/login", `{"name":"admin","password":"a long password"}`).token
+  admin.auth = web.bearer_from_secret(copy token, url)
+  key = admin.post_json<Key>("/keys/machine", `{"label":"test"}`).key
+  machine.auth = web.bearer_from_secret(copy key, url)
+
+  // The most rows that an upload can have.
+  upload(machine, "rows", 1, 1, 1, header + "a,1\n".repeat((max_file_bytes - header.size) / 4))
+
+  // The most benchmarks, in one shard and then in the most shards, which arrive 50 at a time.
+  upload(machine, "whole", 1, 1, 1, header + rows(0, max_benchmarks, 100))
+  per_shard = max_benchmarks / max_shards
+  tasks.each_index(max_shards, max_tasks: 50, i => {
+    file = header + rows(i * per_shard, (i + 1) * per_shard, 200)
+    upload(machine, "split", i + 1, max_shards, 1, file)
+  })
+
+  _ = exec.stop(server, :kill, 0s)
+  server = start()
+  if flagged_count(admin, "split") != max_benchmarks { panic("every benchmark slowed") }
+  if get<Shard>(admin, "/runs/whole/shards/1").results.size != max_benchmarks {
+    panic("the shard isn't whole")
+  }
+
+  // This retry shares no benchmark with the next run, which gives that the most verdicts.
+  upload(machine, "whole", 1, 1, 2, header + rows(max_benchmarks, 2 * max_benchmarks, 100))
+  if flagged_count(admin, "split") != 0 { panic("the retry didn't change the verdicts") }
+  if get<Verdicts>(admin, "/runs/split/verdicts").verdicts.size != 2 * max_benchmarks {
+    panic("some verdicts are missing")
+  }
+
+  // On Windows, :term is a kill.
+  stopped = exec.stop(server, :term, 10s)
+  if stopped is not :exited(0) and Process.system() is not :windows {
+    panic("the server didn't stop cleanly")
+  }
+}
