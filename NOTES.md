@@ -24,3 +24,17 @@
 6. An upload that was acknowledged is never lost, and every complete run gets its verdicts, even
    after a crash.
 7. Only the lab's machines can upload, and only its dashboard and its admin can read.
+
+## Other rules
+- A run's first stored shard fixes its machine class and count of shards. Run ids are case-sensitive,
+  and one id can't be used on two classes.
+- An upload that's refused changes nothing, and doesn't count as an attempt that was seen. One bad
+  row refuses the whole file.
+- A results file with only its header is a shard with no benchmarks. An empty file is refused.
+- Only a benchmark's fastest and slowest timings are kept, and not the file. With a single timing
+  its spread is 0.
+- If several shards of a run time the same benchmark, all of their timings count.
+- The first complete run of a class has no baseline, so all of its benchmarks are `added`.
+- A new floor applies to comparisons made from then on. Each comparison shows the floor that it used.
+- Any machine's key may upload any shard of any run. A key works until it's revoked.
+- Runs are kept for good, including those that never become complete.
