@@ -1,5 +1,5 @@
 // Which run is compared with which.
-import ./state { Run, RunId, Runs }
+import ./state { MachineClass, Run, RunId, Runs }
 
 // Whether `earlier` is among the runs whose most recent is the baseline of `run`.
 pub spec fn may_be_baseline(earlier: Run, run: Run) -> Bool {
@@ -15,23 +15,72 @@ pub fn baseline_of(runs: Runs, run: Run) -> (RunId, Run)? {
   }
 
   claim every id: RunId {
-    if runs.row(id) is some(other) and may_be_baseline(other, run) { result is not none }
-  }
-
-  tested claim every id: RunId {
     if runs.row(id) is some(other) and may_be_baseline(other, run) {
       result is some((_, baseline)) and other.start_order <= baseline.start_order
     }
   }
 
-  complete_runs = runs.all_by(it => it.complete).under(run.machine_class)
-  earlier = complete_runs.before((run.machine_class, run.start_order))
-  earlier.reversed().limit(1).to_list().first()
+  id = try last_complete_before(runs, place_of(run))
+  found = runs.get(id) else panic("an index lists only stored runs")
+  if found.machine_class == run.machine_class { (id, found) } else { none }
 }
 
 // Returns the run whose baseline this one is, once this one is complete.
 pub fn successor_of(runs: Runs, run: Run) -> RunId? {
-  complete_runs = runs.all_by(it => it.complete).under(run.machine_class)
-  later = complete_runs.after((run.machine_class, run.start_order))
-  later.limit(1).keys().first()
+  claim if result is some(id) {
+    runs.row(id) is some(successor) and may_succeed(successor, run)
+  }
+
+  claim every other_id: RunId {
+    if runs.row(other_id) is some(other) and may_succeed(other, run) {
+      result is some(id)
+        and runs.row(id) is some(successor)
+        and successor.start_order <= other.start_order
+    }
+  }
+
+  id = try first_complete_after(runs, place_of(run))
+  found = runs.get(id) else panic("an index lists only stored runs")
+  if found.machine_class == run.machine_class { id } else { none }
+}
+
+// Whether `later` is among the runs whose first is the successor of `run`.
+pub spec fn may_succeed(later: Run, run: Run) -> Bool {
+  later.machine_class == run.machine_class
+    and later.start_order > run.start_order
+    and later.is_complete()
+}
+
+// A run's key in the index of complete runs. The two walks below don't narrow that index to one
+// class, since the prover then loses track of its order.
+type Place = (MachineClass, Int)
+
+fn place_of(run: Run) -> Place { (run.machine_class, run.start_order) }
+
+fn last_complete_before(runs: Runs, end: Place) -> RunId? {
+  claim every other_id: RunId {
+    if runs.row(other_id) is some(other) and other.is_complete() and place_of(other) < end {
+      result is some(id) and runs.row(id) is some(found) and place_of(other) <= place_of(found)
+    }
+  }
+
+  claim if result is some(id) {
+    runs.row(id) is some(found) and found.is_complete() and place_of(found) < end
+  }
+
+  runs.all_by(it => it.complete).reversed().before(end).limit(1).keys().first()
+}
+
+fn first_complete_after(runs: Runs, start: Place) -> RunId? {
+  claim every other_id: RunId {
+    if runs.row(other_id) is some(other) and other.is_complete() and start < place_of(other) {
+      result is some(id) and runs.row(id) is some(found) and place_of(found) <= place_of(other)
+    }
+  }
+
+  claim if result is some(id) {
+    runs.row(id) is some(found) and found.is_complete() and start < place_of(found)
+  }
+
+  runs.all_by(it => it.complete).after(start).limit(1).keys().first()
 }

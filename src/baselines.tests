@@ -1,5 +1,3 @@
-import ./state { MachineClass }
-
 // Returns these runs, which started in this order. Each is an id, a class, and whether
 // it's complete.
 fn table_of(started: [(RunId, MachineClass, Bool)]) -> Runs {
@@ -41,7 +39,9 @@ test "a run's successor is the class's next complete run" {
 
 type Class = arm | arm64 | x86
 
-test "the baseline is what a search of every run finds" (started: List<(Class, Bool)>) {
+test "the baseline and the successor are what a search of every run finds" (
+  started: List<(Class, Bool)>,
+) {
   var named = List<(RunId, MachineClass, Bool)>()
   for i, (class, is_complete) in started { named.push(("r{i}", class.name, is_complete)) }
 
@@ -53,5 +53,11 @@ test "the baseline is what a search of every run finds" (started: List<(Class, B
 
     expect baseline_of(runs, run_named(runs, id)).map(((found, _)) => found)
       == expected.map(((found, _, _)) => found)
+
+    next = named[i + 1..].first_where(((_, other_class, is_complete)) => {
+      other_class == class and is_complete
+    })
+
+    expect successor_of(runs, run_named(runs, id)) == next.map(((found, _, _)) => found)
   }
 }

@@ -7,8 +7,8 @@ import ./results { Results }
 import ./state { Baseline, Basis, Comparison, Run, RunId, Runs, State }
 import ./verdicts { Floor, Verdicts }
 
-// Whether this is the basis that the spec asks for, apart from the baseline being the most recent.
-spec fn is_sound(basis: Basis, runs: Runs, id: RunId) -> Bool {
+// Whether this is the basis that the spec asks for.
+pub spec fn is_sound(basis: Basis, runs: Runs, id: RunId) -> Bool {
   runs.row(id) is some(run)
     and run.is_complete()
     and basis.revision == run.revision
@@ -16,6 +16,11 @@ spec fn is_sound(basis: Basis, runs: Runs, id: RunId) -> Bool {
       runs.row(used.run_id) is some(baseline)
         and may_be_baseline(baseline, run)
         and used.revision == baseline.revision
+        and every other_id: RunId {
+          if runs.row(other_id) is some(other) and may_be_baseline(other, run) {
+            other.start_order <= baseline.start_order
+          }
+        }
     } else {
       every other_id: RunId {
         not (runs.row(other_id) is some(other) and may_be_baseline(other, run))
@@ -24,7 +29,7 @@ spec fn is_sound(basis: Basis, runs: Runs, id: RunId) -> Bool {
 }
 
 // Returns what a comparison of this run has to be based on now, or none if it isn't complete.
-fn basis_of(runs: Runs, id: RunId) -> Basis? {
+pub fn basis_of(runs: Runs, id: RunId) -> Basis? {
   claim (result is not none) == (runs.row(id) is some(run) and run.is_complete())
   claim if result is some(basis) { is_sound(basis, runs, id) }
 

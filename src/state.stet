@@ -1,6 +1,7 @@
 // The stored data, and the rules that every change to it has to pass.
 import server/saved_state { Tx }
 import server/store
+import ./comparisons { basis_of }
 import ./results { Results }
 import ./verdicts { Floor, Verdicts }
 
@@ -167,5 +168,17 @@ pub State is saved_state.Stored {
     )
 
     proved require kept_comparisons
+
+    bases_are_latest = comparisons.all_changes(before.comparisons, (id, _, new_comparison) => {
+      comparison = new_comparison else return true
+      basis_of(runs, id) == comparison.basis
+    })
+
+    kept_bases = tx.keeps_rule(
+      "a run is compared with the most recent baseline, and with the latest shards of both",
+      bases_are_latest,
+    )
+
+    proved require kept_bases
   }
 }

@@ -77,6 +77,10 @@ test "storing a shard raises its run's revision" {
   expect not may_edit_run("b", run => { run.revision -= 1 })
 }
 
+fn comparison_on(basis: Basis) -> Comparison {
+  Comparison { basis, floor: 2, flagged_count: 0, compared_at: Moment.epoch() }
+}
+
 // Adds a third run, "c", which is complete and of this class, and then saves a comparison.
 fn may_compare(id: RunId, baseline_id: RunId?, class_of_c: MachineClass = "arm") -> Bool {
   is_allowed(state => {
@@ -89,12 +93,7 @@ fn may_compare(id: RunId, baseline_id: RunId?, class_of_c: MachineClass = "arm")
       baseline: baseline_id.map(run_id => Baseline { run_id, revision: 0 }),
     }
 
-    state.comparisons.put(id, Comparison {
-      basis,
-      floor: 2,
-      flagged_count: 0,
-      compared_at: Moment.epoch(),
-    })
+    state.comparisons.put(id, comparison_on(basis))
   })
 }
 
@@ -103,4 +102,29 @@ test "only a complete run is compared, with an earlier complete run of its class
   expect not may_compare("b", none) and not may_compare("b", "a") and not may_compare("c", "b")
   expect not may_compare("a", "c") and not may_compare("a", "a")
   expect not may_compare("c", "a", class_of_c: "x86")
+}
+
+// Completes run "b", which takes it to revision 1, and saves this basis for a third run.
+fn may_base_third_run_on(basis: Basis) -> Bool {
+  may_revise(state => {
+    state.runs.put("b", run_of(2, [true, true]))
+    state.runs.insert("c", run_of(3, [true]))
+    state.shards.insert(("b", 2), shard_of(attempt: 1))
+    state.shards.insert(("c", 1), shard_of(attempt: 1))
+    state.runs_started = 3
+    state.comparisons.put("c", comparison_on(basis))
+  })
+}
+
+test "a run is compared with the most recent baseline, and with the latest shards of both" {
+  latest = Basis { revision: 0, baseline: Baseline { run_id: "b", revision: 1 } }
+  expect may_base_third_run_on(latest)
+  expect not may_base_third_run_on(
+    each(
+      Basis { ..latest, baseline: Baseline { run_id: "a", revision: 0 } },
+      Basis { ..latest, baseline: none },
+      Basis { ..latest, baseline: Baseline { run_id: "b", revision: 0 } },
+      Basis { ..latest, revision: -1 },
+    )
+  )
 }
