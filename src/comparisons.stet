@@ -2,9 +2,10 @@
 //
 // A comparison is worked out from a snapshot, outside any change, so uploads may arrive meanwhile.
 // It records the revisions of the runs that it read, and counts only while those are the latest.
-import ./baselines { baseline_of, may_be_baseline, successor_of }
+import ./baselines { baseline_of, may_be_baseline, may_succeed, successor_of }
 import ./results { Results }
 import ./state { Baseline, Basis, Comparison, Run, RunId, Runs, State }
+import ./validity { is_valid, starts_are_distinct }
 import ./verdicts { Floor, Verdicts }
 
 // Whether this is the basis that the spec asks for.
@@ -42,15 +43,55 @@ pub fn basis_of(runs: Runs, id: RunId) -> Basis? {
 
 // Returns the run's comparison, unless it has none yet or an upload has made it out of date.
 pub fn current(state: State, id: RunId) -> Comparison? {
-  claim if result is some(comparison) { is_sound(comparison.basis, state.runs, id) }
+  claim if result is some(comparison) {
+    identical(state.comparisons.row(id), result) and is_sound(comparison.basis, state.runs, id)
+  }
+
+  claim if starts_are_distinct(state.runs)
+      and state.comparisons.row(id) is some(saved)
+      and is_sound(saved.basis, state.runs, id) {
+    result is not none
+  }
 
   comparison = try state.comparisons.get(id)
   if basis_of(state.runs, id) == comparison.basis { comparison } else { none }
 }
 
+// Whether the run is compared or due if it's complete, and isn't due if it's not.
+pub fn is_accounted_for(state: State, id: RunId) -> Bool {
+  claim if is_valid(state) { result }
+
+  if state.runs.get(id) is some(run) and run.is_complete() {
+    state.due.has(id) or current(state, id) is not none
+  } else {
+    not state.due.has(id)
+  }
+}
+
 // Call this once a shard of the run has been stored. It marks the runs whose verdicts that can
 // change, and returns them.
 pub fn mark_due(edit state: State, id: RunId, now: Moment) -> List<RunId> {
+  // The runs that are returned become due, and no run stops being due.
+  claim every other_id: RunId {
+    (state.due.row(other_id) is not none)
+      == ((old state).due.row(other_id) is not none or result.has(other_id))
+  }
+
+  claim every due_id in result { state.runs.row(due_id) is some(run) and run.is_complete() }
+
+  // A complete run is marked, and so is the first of the runs that it could be a baseline for.
+  claim if state.runs.row(id) is some(run) and run.is_complete() {
+    result.has(id) and every later_id: RunId {
+      if state.runs.row(later_id) is some(later) and may_succeed(later, run) {
+        any due_id in result {
+          state.runs.row(due_id) is some(successor)
+            and may_succeed(successor, run)
+            and successor.start_order <= later.start_order
+        }
+      }
+    }
+  }
+
   run = state.runs.get(id) else panic("a stored shard has a run")
   if not run.is_complete() { return [] }
 
@@ -85,6 +126,8 @@ fn results_of(state: State, id: RunId) -> Results {
 
 // Saves the draft, unless an upload has made it out of date. The run then stays due.
 pub fn save(edit state: State, finished: Draft, now: Moment) {
+  claim if is_valid(old state) { is_valid(state) }
+
   id = finished.run_id
   if not state.due.has(id) or basis_of(state.runs, id) != finished.basis { return }
 

@@ -8,8 +8,7 @@ const now = Moment.epoch()
 fn upload(edit state: State, run_id: RunId, shard: ShardNumber, attempt: Attempt, time: Timing) {
   timed: Results = Map.of_pairs([("sort", Timings { fastest: time, slowest: time })])
   sent = Upload { run_id, machine_class: "arm", shard, shard_count: 2, attempt, results: timed }
-  expect shards.accept(edit state, sent, now) is :stored
-  _ = mark_due(edit state, run_id, now)
+  expect shards.receive(edit state, sent, now) is (:stored, _)
 }
 
 fn upload_run(edit state: State, run_id: RunId, time: Timing, attempt: Attempt = 1) {

@@ -1,4 +1,6 @@
 // What an upload does to the stored runs.
+import ./comparisons
+import ./validity { is_valid }
 import ./results { max_benchmarks, Results }
 import ./state { Attempt, MachineClass, Run, RunId, Shard, ShardNumber, State }
 
@@ -18,8 +20,17 @@ pub type Outcome =
 
 pub type Refusal = other_machine_class | other_shard_count | other_results | too_many_benchmarks
 
+// Takes in an upload, and returns what became of it and the runs that now have to be compared.
+pub fn receive(edit state: State, upload: Upload, now: Moment) -> (Outcome, List<RunId>) {
+  claim if is_valid(old state) { is_valid(state) }
+
+  outcome = accept(edit state, upload, now)
+  if outcome is not :stored { return (outcome, []) }
+  (outcome, comparisons.mark_due(edit state, upload.run_id, now))
+}
+
 // Stores a shard if its attempt is the highest so far, and starts its run if it's the first.
-pub fn accept(edit state: State, upload: Upload, now: Moment) -> Outcome {
+fn accept(edit state: State, upload: Upload, now: Moment) -> Outcome {
   // The shard ends up with the higher of the two attempts, and with that attempt's results.
   claim if succeeds {
     state.shards.row((upload.run_id, upload.shard)) is some(kept)

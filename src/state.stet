@@ -1,8 +1,10 @@
 // The stored data, and the rules that every change to it has to pass.
 import server/saved_state { Tx }
 import server/store
-import ./comparisons { basis_of }
+import ./baselines { successor_of }
+import ./comparisons { basis_of, is_accounted_for }
 import ./results { Results }
+import ./validity { is_valid }
 import ./verdicts { Floor, Verdicts }
 
 pub const max_shards = 1_000
@@ -90,7 +92,7 @@ pub State is saved_state.Stored {
   // saved.
   fn rules(before: State, after: State, edit tx: Tx) {
     // A new table won't compile until it's listed here.
-    State { runs, shards, comparisons, verdicts: _, due: _, runs_started } = after
+    State { runs, shards, comparisons, verdicts: _, due, runs_started } = after
 
     attempts_rise = shards.all_changes(before.shards, (_, old_shard, new_shard) => {
       was = old_shard else return true
@@ -180,5 +182,22 @@ pub State is saved_state.Stored {
     )
 
     proved require kept_bases
+
+    // A change to a run can also put the next run's comparison out of date.
+    none_is_forgotten = due.all_changes(before.due, (id, _, _) => is_accounted_for(after, id))
+      and comparisons.all_changes(before.comparisons, (id, _, _) => is_accounted_for(after, id))
+      and runs.all_changes(before.runs, (id, _, new_run) => {
+        run = new_run else return true
+        next_id = successor_of(runs, run) else return is_accounted_for(after, id)
+        is_accounted_for(after, id) and is_accounted_for(after, next_id)
+      })
+
+    tx.guard_rule("each complete run is compared or due, and no other is due", none_is_forgotten)
+
+    // The tests that break a rule on purpose skip this.
+    if not tx.skips_proof {
+      proved require if is_valid(before) { is_valid(after) }
+      proved require if is_valid(before) { none_is_forgotten }
+    }
   }
 }

@@ -9,12 +9,19 @@ fn run_of(start_order: Int, has_arrived: List<Bool>) -> Run {
 fn shard_of(attempt: Attempt) -> Shard { Shard { attempt, results: Map() } }
 
 // Returns the first rule that refuses this edit, or none if it's allowed. The edit is of a state
-// whose run "a" is complete, and whose run "b" has the first of its two shards.
+// whose run "a" is complete and due, and whose run "b" has the first of its two shards.
 fn refusal_of(make_edit: fn(edit State)) -> Text? {
+  refusal_after(_ => {}, make_edit)
+}
+
+// The same, where `prepare` has first changed that state.
+fn refusal_after(prepare: fn(edit State), make_edit: fn(edit State)) -> Text? {
   var before = State { runs_started: 2 }
   before.runs.insert("a", run_of(1, [true]))
   before.runs.insert("b", run_of(2, [true, false]))
   for id in ["a", "b"] { before.shards.insert((id, 1), shard_of(attempt: 2)) }
+  before.due.insert("a", Moment.epoch())
+  prepare(edit before)
 
   var after = copy before, tx = saved_state.fake_tx("", Moment.epoch())
   make_edit(edit after)
@@ -48,6 +55,7 @@ test "only a higher attempt replaces a shard" {
 fn complete_b(edit state: State) {
   state.runs.put("b", run_of(2, [true, true]))
   state.shards.insert(("b", 2), shard_of(attempt: 1))
+  state.due.put("b", Moment.epoch())
 }
 
 test "a shard has arrived only if it's stored" {
@@ -86,10 +94,11 @@ test "storing a shard raises its run's revision" {
   expect editing_run("b", run => { run.revision -= 1 }) == rule
 }
 
-// Adds a third run, "c", which is complete.
+// Adds a third run, "c", which is complete and due.
 fn add_c(edit state: State, machine_class: MachineClass = "arm") {
   state.runs.insert("c", Run { ..run_of(3, [true]), machine_class })
   state.shards.insert(("c", 1), shard_of(attempt: 1))
+  state.due.put("c", Moment.epoch())
   state.runs_started = 3
 }
 
@@ -137,4 +146,40 @@ test "a run is compared with the most recent baseline, and with the latest shard
   )
 
   expect basing_c_on(wrong) == rule
+}
+
+// Does what the background would do for each run that's due.
+fn compare_all(edit state: State) {
+  for id in state.due.all().keys() {
+    draft = comparisons.draft(state, id, floor: 2) else panic("it's due")
+    comparisons.save(edit state, draft, Moment.epoch())
+  }
+}
+
+// Edits a state in which run "c" has been compared with run "a".
+fn once_compared(make_edit: fn(edit State)) -> Text? {
+  refusal_after(state => {
+    add_c(edit state)
+    compare_all(edit state)
+  }, make_edit)
+}
+
+// Stores a retry of run "a", and marks these runs as due.
+fn retrying_a(marked: [RunId]) -> Text? {
+  once_compared(state => {
+    state.shards.put(("a", 1), shard_of(attempt: 3))
+    expect state.runs.update("a", run => { run.revision += 1 })
+    for id in marked { state.due.put(id, Moment.epoch()) }
+  })
+}
+
+test "each complete run is compared or due, and no other is due" {
+  rule = "each complete run is compared or due, and no other is due"
+  expect refusal_of(compare_all) is none
+  expect refusal_of(state => state.due.remove("a")) == rule
+  expect refusal_of(state => state.due.put(each("b", "unknown"), Moment.epoch())) == rule
+  expect once_compared(state => state.comparisons.remove("c")) == rule
+
+  expect retrying_a(["a", "c"]) is none
+  expect retrying_a(["a"]) == rule and retrying_a(["c"]) == rule
 }

@@ -6,7 +6,6 @@ import server/http { Request }
 import server/verbs { Verbs }
 import ./access { Machine }
 import ./background
-import ./comparisons
 import ./results
 import ./shards { Outcome, Refusal, Upload }
 import ./state { database, MachineClass, RunId, ShardNumber }
@@ -30,11 +29,8 @@ data Receipt is Json { outcome: Outcome, is_run_complete: Bool }
 fn upload_shard(machine: Machine, edit out: http.Stream, request: Request) {
   upload = read_form(edit out, request)
   (receipt, due_ids) = database.change(machine.signed_in, (state, tx) => {
-    outcome = shards.accept(edit state, upload, tx.now) catch refusal { fail error_for(refusal) }
-    due: List<RunId> = if outcome is :stored {
-      comparisons.mark_due(edit state, upload.run_id, tx.now)
-    } else {
-      []
+    (outcome, due) = shards.receive(edit state, upload, tx.now) catch refusal {
+      fail error_for(refusal)
     }
 
     run = state.runs.get(upload.run_id) else panic("an accepted upload has a run")
