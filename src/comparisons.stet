@@ -3,7 +3,8 @@
 // A comparison is worked out from a snapshot, outside any change, so uploads may arrive meanwhile.
 // It records the revisions of the runs that it read, and counts only while those are the latest.
 import ./baselines { baseline_of, may_be_baseline, may_succeed, successor_of }
-import ./results { Results }
+import ./pooling { results_of, timings_of }
+import ./results { Name, Results }
 import ./state { Baseline, Basis, Comparison, Run, RunId, Runs, State }
 import ./validity { is_valid, starts_are_distinct }
 import ./verdicts { Floor, Verdicts }
@@ -101,27 +102,39 @@ pub fn mark_due(edit state: State, id: RunId, now: Moment) -> List<RunId> {
   affected
 }
 
+// Whether these are the verdicts for the shards that are stored for the run and this baseline.
+pub spec fn are_right(
+  judged: Verdicts,
+  state: State,
+  id: RunId,
+  baseline: Baseline?,
+  floor: Floor,
+) -> Bool {
+  every name: Name {
+    was = if baseline is some(used) { timings_of(state, used.run_id, name) } else { none }
+    verdicts.is_right(judged.get(name), timings_of(state, id, name), was, floor)
+  }
+}
+
 // A comparison that hasn't been saved yet.
 pub type Draft { run_id: RunId, basis: Basis, floor: Floor, flagged_count: Int, verdicts: Verdicts }
 
 // Compares the run with its baseline, or returns none if that isn't due.
 pub fn draft(state: State, id: RunId, floor: Floor) -> Draft? {
+  claim (result is not none) == (state.due.row(id) is not none)
+  claim if result is some(made) {
+    made.run_id == id
+      and made.floor == floor
+      and is_sound(made.basis, state.runs, id)
+      and are_right(made.verdicts, state, id, made.basis.baseline, floor)
+  }
+
   if not state.due.has(id) { return none }
   basis = basis_of(state.runs, id) else panic("a run that's due is complete")
   baseline = if basis.baseline is some(used) { results_of(state, used.run_id) } else { Results() }
   judged = verdicts.judge(results_of(state, id), baseline, floor)
   flagged_count = judged.count((_, verdict) => verdict is :flagged(_))
   Draft { run_id: id, basis, floor, flagged_count, verdicts: judged }
-}
-
-// Returns the results of all of a run's shards. If several timed one benchmark, they all count.
-fn results_of(state: State, id: RunId) -> Results {
-  var pooled = Results()
-  for row in state.shards.all().under(id) {
-    for name, timings in row.value().results { results.add(edit pooled, name, timings) }
-  }
-
-  pooled
 }
 
 // Saves the draft, unless an upload has made it out of date. The run then stays due.

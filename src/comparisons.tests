@@ -44,6 +44,13 @@ test "a benchmark that several shards timed has the spread of them all" {
   expect current(state, "b")?.flagged_count == 0
 }
 
+test "a run's results leave out those of a run whose id begins with its own" {
+  var state = State {}
+  upload_run(edit state, "r1", 100)
+  upload_run(edit state, "r10", 200)
+  expect results_of(state, "r1") == Map.of_pairs([("sort", Timings { fastest: 100, slowest: 100 })])
+}
+
 test "a late retry of a run or of its baseline withdraws the verdicts until they're redone" {
   var state = State {}
   upload_run(edit state, "a", 100)

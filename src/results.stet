@@ -21,13 +21,33 @@ pub fn Timings.spread(self) -> Nanoseconds { @slowest - @fastest }
 
 pub type Results = Map<Name, Timings>
 
+// What's kept of two lots of timings for one benchmark, either of which may be missing.
+pub spec fn pooled(some_timings: Timings?, more_timings: Timings?) -> Timings? {
+  a = some_timings else return more_timings
+  b = more_timings else return a
+  Timings { fastest: min(a.fastest, b.fastest), slowest: max(a.slowest, b.slowest) }
+}
+
 // Adds timings for a benchmark, which may have some already.
 pub fn add(edit results: Results, name: Name, timings: Timings) {
+  claim results.get(name) == pooled((old results).get(name), timings)
+  claim every other: Name {
+    other == name or results.get(other) == (old results).get(other)
+  }
+
   earlier = results.get(name) else timings
   results[name] = Timings {
     fastest: min(earlier.fastest, timings.fastest),
     slowest: max(earlier.slowest, timings.slowest),
   }
+}
+
+pub fn add_all(edit results: Results, more: Results) {
+  claim every name: Name {
+    results.get(name) == pooled((old results).get(name), more.get(name))
+  }
+
+  for name, timings in more { add(edit results, name, timings) }
 }
 
 const max_line_bytes = 8_192

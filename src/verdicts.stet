@@ -28,6 +28,29 @@ spec fn slowed_beyond_noise(now: Timings, baseline: Timings, floor: Floor) -> Bo
     and slowdown * 10_000 > baseline.fastest.units * floor.units
 }
 
+// Whether this is the verdict, numbers and all, for a benchmark that has these timings in a run and
+// in its baseline. One that neither has gets no verdict.
+pub spec fn is_right(verdict: Verdict?, now: Timings?, baseline: Timings?, floor: Floor) -> Bool {
+  match verdict {
+    some(:flagged(measured)) | some(:passed(measured)) => now == measured.now
+      and baseline == measured.baseline
+      and is_noise_band(measured, floor)
+      and (verdict is some(:flagged(_)))
+        == slowed_beyond_noise(measured.now, measured.baseline, floor)
+    some(:added(timings)) => now == timings and baseline is none
+    some(:removed(timings)) => now is none and baseline == timings
+    none => now is none and baseline is none
+  }
+}
+
+spec fn is_noise_band(measured: Measured, floor: Floor) -> Bool {
+  Measured { now, baseline, noise_band: band } = measured
+  band.units == max(
+    max(now.slowest.units - now.fastest.units, baseline.slowest.units - baseline.fastest.units),
+    baseline.fastest.units * floor.units / 10_000,
+  )
+}
+
 fn noise_band(now: Timings, baseline: Timings, floor: Floor) -> Nanoseconds {
   // A slowdown is a whole number of units, so it exceeds the floor just when it exceeds the floor
   // rounded down.
@@ -37,6 +60,7 @@ fn noise_band(now: Timings, baseline: Timings, floor: Floor) -> Nanoseconds {
 
 fn verdict_on(now: Timings, baseline: Timings, floor: Floor) -> Verdict {
   claim (result is :flagged(_)) == slowed_beyond_noise(now, baseline, floor)
+  claim is_right(result, now, baseline, floor)
 
   // Nobody is sent to look for a slowdown if any timing was as fast as one of the baseline's.
   claim if result is :flagged(_) { now.fastest > baseline.slowest }
@@ -55,8 +79,20 @@ pub fn judge(run: Results, baseline: Results, floor: Floor) -> Verdicts {
         and slowed_beyond_noise(now, was, floor))
   }
 
+  claim every name: Name {
+    is_right(result.get(name), run.get(name), baseline.get(name), floor)
+  }
+
   var verdicts = Verdicts()
   for name, now in run {
+    invariant every done: Name {
+      if run.has(done) and not _rest.has(done) {
+        is_right(verdicts.get(done), run.get(done), baseline.get(done), floor)
+      } else {
+        not verdicts.has(done)
+      }
+    }
+
     verdicts[name] = if baseline.get(name) is some(was) {
       verdict_on(now, was, floor)
     } else {
@@ -65,6 +101,14 @@ pub fn judge(run: Results, baseline: Results, floor: Floor) -> Verdicts {
   }
 
   for name, was in baseline {
+    invariant every done: Name {
+      if run.has(done) or not _rest.has(done) {
+        is_right(verdicts.get(done), run.get(done), baseline.get(done), floor)
+      } else {
+        not verdicts.has(done)
+      }
+    }
+
     if not run.has(name) { verdicts[name] = :removed(was) }
   }
 
