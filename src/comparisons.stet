@@ -116,8 +116,15 @@ pub spec fn are_right(
   }
 }
 
-// A comparison that hasn't been saved yet.
-pub type Draft { run_id: RunId, basis: Basis, floor: Floor, flagged_count: Int, verdicts: Verdicts }
+// A comparison that hasn't been saved yet. Other modules can only get one from `draft`.
+pub type Draft {
+  pub readonly run_id: RunId,
+  pub readonly basis: Basis,
+  pub readonly floor: Floor,
+  pub readonly flagged_count: Int,
+  pub readonly verdicts: Verdicts,
+}
+  claim verdicts.agree_with(@verdicts, @floor, @flagged_count)
 
 // Compares the run with its baseline, or returns none if that isn't due.
 pub fn draft(state: State, id: RunId, floor: Floor) -> Draft? {
@@ -137,19 +144,27 @@ pub fn draft(state: State, id: RunId, floor: Floor) -> Draft? {
   Draft { run_id: id, basis, floor, flagged_count, verdicts: judged }
 }
 
+pub spec fn is_saved(draft: Draft, state: State) -> Bool {
+  identical(state.verdicts.row(draft.run_id), some(draft.verdicts))
+    and state.comparisons.row(draft.run_id) is some(comparison)
+    and comparison.basis == draft.basis
+    and comparison.floor == draft.floor
+    and comparison.flagged_count == draft.flagged_count
+}
+
 // Saves the draft, unless an upload has made it out of date. The run then stays due.
 pub fn save(edit state: State, finished: Draft, now: Moment) {
   claim if is_valid(old state) { is_valid(state) }
 
+  // A draft that's still due and up to date is saved, just as it is.
+  claim if is_valid(old state)
+      and (old state).due.row(finished.run_id) is not none
+      and is_sound(finished.basis, state.runs, finished.run_id) {
+    state.due.row(finished.run_id) is none and is_saved(finished, state)
+  }
+
   id = finished.run_id
   if not state.due.has(id) or basis_of(state.runs, id) != finished.basis { return }
 
-  state.due.remove(id)
-  state.verdicts.put(id, finished.verdicts)
-  state.comparisons.put(id, Comparison {
-    basis: finished.basis,
-    floor: finished.floor,
-    flagged_count: finished.flagged_count,
-    compared_at: now,
-  })
+  state.put_comparison(finished, now)
 }

@@ -23,7 +23,7 @@ fn compare_all(edit state: State) {
 }
 
 test "a run is compared only once it's complete" {
-  var state = State {}
+  var state = State.empty()
   upload_run(edit state, "a", 100)
   upload(edit state, "b", 2, 1, 200)
   compare_all(edit state)
@@ -36,7 +36,7 @@ test "a run is compared only once it's complete" {
 }
 
 test "a benchmark that several shards timed has the spread of them all" {
-  var state = State {}
+  var state = State.empty()
   upload_run(edit state, "a", 100)
   upload(edit state, "b", 1, 1, 200)
   upload(edit state, "b", 2, 1, 300)
@@ -45,14 +45,14 @@ test "a benchmark that several shards timed has the spread of them all" {
 }
 
 test "a run's results leave out those of a run whose id begins with its own" {
-  var state = State {}
+  var state = State.empty()
   upload_run(edit state, "r1", 100)
   upload_run(edit state, "r10", 200)
   expect results_of(state, "r1") == Map.of_pairs([("sort", Timings { fastest: 100, slowest: 100 })])
 }
 
 test "a late retry of a run or of its baseline withdraws the verdicts until they're redone" {
-  var state = State {}
+  var state = State.empty()
   upload_run(edit state, "a", 100)
   upload_run(edit state, "b", 200)
   compare_all(edit state)
@@ -64,7 +64,7 @@ test "a late retry of a run or of its baseline withdraws the verdicts until they
 }
 
 test "a run that completes late becomes the next run's baseline" {
-  var state = State {}
+  var state = State.empty()
   upload_run(edit state, "a", 100)
   upload(edit state, "b", 1, 1, 200)
   upload_run(edit state, "c", 200)
@@ -79,7 +79,7 @@ test "a run that completes late becomes the next run's baseline" {
 }
 
 test "a draft isn't saved if a retry arrives while it's being worked out" {
-  var state = State {}
+  var state = State.empty()
   upload_run(edit state, "a", 100)
   upload_run(edit state, "b", 200)
   overtaken = draft_of(state, "b")

@@ -10,7 +10,7 @@ fn upload_of(shard: ShardNumber, attempt: Attempt, benchmark_count: Size) -> Upl
 type SmallAttempt = Int where 0 <= it <= 5
 
 test "the highest attempt is kept, whatever the order" (attempts: List<SmallAttempt>) {
-  var state = State {}
+  var state = State.empty()
   for attempt in attempts {
     _ = accept(edit state, upload_of(1, attempt, attempt), Moment.epoch())
   }
@@ -21,7 +21,7 @@ test "the highest attempt is kept, whatever the order" (attempts: List<SmallAtte
 }
 
 test "the limit on a run's benchmarks counts only the attempts that are kept" {
-  var state = State {}
+  var state = State.empty()
   now = Moment.epoch()
   expect accept(edit state, upload_of(1, 1, 30_000), now) is :stored
   expect accept(edit state, upload_of(2, 1, 20_001), now) fails :too_many_benchmarks

@@ -2,7 +2,7 @@
 import server/saved_state { Tx }
 import server/store
 import ./baselines { successor_of }
-import ./comparisons { basis_of, is_accounted_for }
+import ./comparisons { basis_of, Draft, is_accounted_for, is_saved }
 import ./results { Results }
 import ./validity { is_valid }
 import ./verdicts { Floor, Verdicts }
@@ -75,13 +75,30 @@ pub data Comparison { basis: Basis, floor: Floor, flagged_count: Int, compared_a
 pub type State {
   pub runs: Runs = store.Table(),
   pub shards: store.Table<(RunId, ShardNumber), Shard, store.OnDisk> = store.Table(),
-  pub comparisons: store.Table<RunId, Comparison> = store.Table(),
-  pub verdicts: store.Table<RunId, Verdicts, store.OnDisk> = store.Table(),
+  pub readonly comparisons: store.Table<RunId, Comparison> = store.Table(),
+  pub readonly verdicts: store.Table<RunId, Verdicts, store.OnDisk> = store.Table(),
   pub due: store.Table<RunId, Moment> = store.Table(),  // the runs to compare, and since when
   pub runs_started: Int = 0,
 }
 
 pub State is store.Tables
+
+// What a new server starts with.
+pub fn State.empty() -> State { State {} }
+
+// This is the only way to save verdicts, so they always come from a draft, and with its basis.
+pub fn State.put_comparison(edit self, draft: Draft, now: Moment) {
+  claim is_saved(draft, self)
+
+  @due.remove(draft.run_id)
+  @verdicts.put(draft.run_id, draft.verdicts)
+  @comparisons.put(draft.run_id, Comparison {
+    basis: draft.basis,
+    floor: draft.floor,
+    flagged_count: draft.flagged_count,
+    compared_at: now,
+  })
+}
 
 pub const database = saved_state.Database<State>.new()
 
@@ -194,6 +211,7 @@ pub State is saved_state.Stored {
 
     tx.guard_rule("each complete run is compared or due, and no other is due", none_is_forgotten)
 
+    // `is_valid` also has the rule for `verdicts`, whose rows are too large to read again here.
     // The tests that break a rule on purpose skip this.
     if not tx.skips_proof {
       proved require if is_valid(before) { is_valid(after) }

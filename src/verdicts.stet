@@ -51,6 +51,15 @@ spec fn is_noise_band(measured: Measured, floor: Floor) -> Bool {
   )
 }
 
+// Whether each verdict follows from its own numbers and this floor, and this many are flagged.
+pub spec fn agree_with(verdicts: Verdicts, floor: Floor, flagged_count: Int) -> Bool {
+  flagged_count == verdicts.count((_, verdict) => verdict is :flagged(_)) and every name: Name {
+    if verdicts.get(name) is some(:flagged(measured) | :passed(measured)) {
+      is_right(verdicts.get(name), measured.now, measured.baseline, floor)
+    }
+  }
+}
+
 fn noise_band(now: Timings, baseline: Timings, floor: Floor) -> Nanoseconds {
   // A slowdown is a whole number of units, so it exceeds the floor just when it exceeds the floor
   // rounded down.
