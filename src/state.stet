@@ -4,6 +4,7 @@ import server/store
 import ./baselines { successor_of }
 import ./comparisons { basis_of, Draft, is_accounted_for, is_saved }
 import ./results { Results }
+import ./revisions { follows }
 import ./validity { is_valid }
 import ./verdicts { Floor, Verdicts }
 
@@ -216,6 +217,7 @@ pub State is saved_state.Stored {
     if not tx.skips_proof {
       proved require if is_valid(before) { is_valid(after) }
       proved require if is_valid(before) { none_is_forgotten }
+      proved require follows(after, before)
     }
   }
 }
