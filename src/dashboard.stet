@@ -4,10 +4,11 @@ import json { Json }
 import server/http { Request }
 import server/verbs { Verbs }
 import ./access { Viewer }
-import ./comparisons
-import ./results { Nanoseconds, Timings }
+import ./comparisons { is_sound }
+import ./results { Name, Nanoseconds, Timings }
 import ./state { database, Comparison, MachineClass, Run, RunId, ShardNumber, State }
-import ./verdicts { Floor, Verdict }
+import ./validity { is_valid }
+import ./verdicts { Floor, Measured, Verdict, Verdicts }
 
 pub fn add_routes(edit router: http.Router<Text>) {
   router.with(http.Options { caller_kinds: ["_", "team_key"] }, group => {
@@ -26,6 +27,20 @@ data ComparisonView {
 }
 
 ComparisonView is Json { writes_null = true }
+
+// Whether the view shows the run's saved comparison, and no upload has made that out of date.
+spec fn shows_current(view: ComparisonView, state: State, run_id: RunId) -> Bool {
+  state.comparisons.row(run_id) is some(saved)
+    and is_sound(saved.basis, state.runs, run_id)
+    and view.baseline_run_id == saved.basis.baseline?.run_id
+    and view.floor_percent == saved.floor
+    and view.flagged_count == saved.flagged_count
+}
+
+// Whether the run is complete, and the background has nothing left to do for it.
+spec fn is_done(state: State, run_id: RunId) -> Bool {
+  state.runs.row(run_id) is some(run) and run.is_complete() and state.due.row(run_id) is none
+}
 
 fn comparison_view(comparison: Comparison) -> ComparisonView {
   ComparisonView {
@@ -49,6 +64,11 @@ data RunView is Json {
 }
 
 fn run_view(state: State, run_id: RunId, run: Run) -> RunView {
+  claim (result.status is :incomplete) == not run.is_complete()
+  claim if result.comparison is some(shown) { shows_current(shown, state, run_id) }
+  claim if result.status is :compared { result.comparison is not none }
+  claim if is_valid(state) and is_done(state, run_id) { result.status is not :comparing }
+
   var missing_shards = List<Int>()
   for shard in 1..=run.shard_count() {
     if not run.has_shard(shard) { missing_shards.push(shard) }
@@ -107,6 +127,12 @@ fn show_run(_: Viewer, request: Request, run_id: RunId) -> RunView {
 
 data TimingsView is Json { time_ns: Nanoseconds, spread_ns: Nanoseconds }
 
+spec fn shows_timings(shown: TimingsView?, timings: Timings) -> Bool {
+  shown is some(view)
+    and view.time_ns == timings.fastest
+    and view.spread_ns.units == timings.slowest.units - timings.fastest.units
+}
+
 fn timings_view(timings: Timings) -> TimingsView {
   TimingsView { time_ns: timings.fastest, spread_ns: timings.spread() }
 }
@@ -123,7 +149,7 @@ fn show_shard(_: Viewer, request: Request, run_id: RunId, shard: ShardNumber) ->
 }
 
 data VerdictView is Json {
-  benchmark: Text,
+  benchmark: Name,
   verdict: Text,
   run: TimingsView? = none,
   baseline: TimingsView? = none,
@@ -131,7 +157,27 @@ data VerdictView is Json {
   noise_band_ns: Nanoseconds? = none,
 }
 
-fn verdict_view(benchmark: Str, verdict: Verdict) -> VerdictView {
+spec fn shows_verdict(view: VerdictView, verdict: Verdict) -> Bool {
+  match verdict {
+    :flagged(measured) => view.verdict == "flagged" and shows_measured(view, measured)
+    :passed(measured) => view.verdict == "passed" and shows_measured(view, measured)
+    :added(timings) =>
+      view.verdict == "added" and shows_timings(view.run, timings) and view.baseline is none
+    :removed(timings) =>
+      view.verdict == "removed" and shows_timings(view.baseline, timings) and view.run is none
+  }
+}
+
+spec fn shows_measured(view: VerdictView, measured: Measured) -> Bool {
+  shows_timings(view.run, measured.now)
+    and shows_timings(view.baseline, measured.baseline)
+    and view.slowdown_ns?.units == measured.now.fastest.units - measured.baseline.fastest.units
+    and view.noise_band_ns == measured.noise_band
+}
+
+fn verdict_view(benchmark: Name, verdict: Verdict) -> VerdictView {
+  claim result.benchmark == benchmark and shows_verdict(result, verdict)
+
   match verdict {
     :flagged(measured) | :passed(measured) => VerdictView {
       benchmark,
@@ -153,31 +199,61 @@ fn verdict_view(benchmark: Str, verdict: Verdict) -> VerdictView {
 data VerdictsWanted is http.Query { only_flagged: Bool = false }
 data VerdictsView is Json { comparison: ComparisonView, verdicts: List<VerdictView> }
 
-// Verdicts that aren't ready get an error, since an empty list would say that nothing has slowed.
 fn show_verdicts(
   _: Viewer,
   request: Request,
   run_id: RunId,
   wanted: VerdictsWanted,
 ) -> http.Response {
-  database.read(request, state => {
-    run = error.found(state.runs.get(run_id))
-    if not run.is_complete() {
-      fail error.conflict("some shards are missing", code: "incomplete")
-    }
+  database.read(request, state => http.json_of(200, verdicts_view(state, run_id, wanted)))
+}
 
-    comparison = comparisons.current(state, run_id)
-      else fail error.conflict("the run is being compared", code: "comparing")
+// Verdicts that aren't ready get an error, since an empty list would say that nothing has slowed.
+fn verdicts_view(state: State, run_id: RunId, wanted: VerdictsWanted) -> VerdictsView {
+  claim if is_valid(state) and is_done(state, run_id) { succeeds }
+  claim if succeeds {
+    shows_current(result.comparison, state, run_id)
+      and state.verdicts.row(run_id) is some(stored)
+      and lists(result.verdicts, stored, wanted.only_flagged)
+  }
 
-    stored = state.verdicts.get(run_id) else panic("a comparison is saved with its verdicts")
-    var views = List<VerdictView>()
-    for name, verdict in stored {
-      if verdict is :flagged(_) or not wanted.only_flagged {
-        views.push(verdict_view(name, verdict))
+  run = error.found(state.runs.get(run_id))
+  if not run.is_complete() {
+    fail error.conflict("some shards are missing", code: "incomplete")
+  }
+
+  comparison = comparisons.current(state, run_id)
+    else fail error.conflict("the run is being compared", code: "comparing")
+
+  stored = state.verdicts.get(run_id) else panic("a comparison is saved with its verdicts")
+  VerdictsView {
+    comparison: comparison_view(comparison),
+    verdicts: verdict_views(stored, wanted.only_flagged),
+  }
+}
+
+// Whether the views show every verdict that's wanted, and nothing else.
+spec fn lists(views: [VerdictView], stored: Verdicts, only_flagged: Bool) -> Bool {
+  (every view in views {
+    stored.get(view.benchmark) is some(verdict)
+      and shows_verdict(view, verdict)
+      and (verdict is :flagged(_) or not only_flagged)
+  })
+    and every name, verdict in stored {
+      if verdict is :flagged(_) or not only_flagged {
+        any view in views { view.benchmark == name }
       }
     }
+}
 
-    views.sort_by(view => view.benchmark[..])
-    http.json_of(200, VerdictsView { comparison: comparison_view(comparison), verdicts: views })
-  })
+fn verdict_views(stored: Verdicts, only_flagged: Bool) -> List<VerdictView> {
+  claim lists(result, stored, only_flagged)
+
+  var views = List<VerdictView>()
+  for name, verdict in stored {
+    if verdict is :flagged(_) or not only_flagged { views.push(verdict_view(name, verdict)) }
+  }
+
+  views.sort_by(view => view.benchmark[..])
+  views
 }
