@@ -1,8 +1,8 @@
 // What an upload does to the stored runs.
 import ./comparisons
-import ./validity { is_valid }
 import ./results { max_benchmarks, Results }
 import ./state { Attempt, MachineClass, Run, RunId, Shard, ShardNumber, State }
+import ./validity { benchmarks_are_counted, benchmarks_in_first, benchmarks_in_shard, is_valid }
 
 pub data Upload {
   run_id: RunId,
@@ -20,17 +20,27 @@ pub type Outcome =
 
 pub type Refusal = other_machine_class | other_shard_count | other_results | too_many_benchmarks
 
+// Whether the upload contradicts what's stored, or would give its run too many benchmarks.
+spec fn has_to_be_refused(state: State, upload: Upload) -> Bool {
+  run = state.runs.row(upload.run_id) else return upload.results.size > max_benchmarks
+  if run.machine_class != upload.machine_class or run.shard_count() != upload.shard_count {
+    return true
+  }
+
+  if state.shards.row((upload.run_id, upload.shard)) is some(was)
+      and was.attempt >= upload.attempt {
+    return was.attempt == upload.attempt and was.results != upload.results
+  }
+
+  in_other_shards = benchmarks_in_first(state, upload.run_id, run.shard_count())
+    - benchmarks_in_shard(state, upload.run_id, upload.shard)
+  in_other_shards + upload.results.size > max_benchmarks
+}
+
 // Takes in an upload, and returns what became of it and the runs that now have to be compared.
 pub fn receive(edit state: State, upload: Upload, now: Moment) -> (Outcome, List<RunId>) {
   claim if is_valid(old state) { is_valid(state) }
 
-  outcome = accept(edit state, upload, now)
-  if outcome is not :stored { return (outcome, []) }
-  (outcome, comparisons.mark_due(edit state, upload.run_id, now))
-}
-
-// Stores a shard if its attempt is the highest so far, and starts its run if it's the first.
-fn accept(edit state: State, upload: Upload, now: Moment) -> Outcome {
   // The shard ends up with the higher of the two attempts, and with that attempt's results.
   claim if succeeds {
     state.shards.row((upload.run_id, upload.shard)) is some(kept)
@@ -43,6 +53,35 @@ fn accept(edit state: State, upload: Upload, now: Moment) -> Outcome {
   }
 
   claim state.shards.differs_only_at((old state).shards, (upload.run_id, upload.shard))
+
+  // Results never end up in a run of another class or size.
+  claim if is_valid(old state) and succeeds {
+    state.runs.row(upload.run_id) is some(run)
+      and run.machine_class == upload.machine_class
+      and run.shard_count() == upload.shard_count
+  }
+
+  // An upload is only refused for a reason, and only one that's stored changes anything.
+  claim if is_valid(old state) { fails == has_to_be_refused(old state, upload) }
+  claim if fails or result.0 is not :stored { identical(state, old state) }
+
+  claim if succeeds {
+    earlier = (old state).shards.row((upload.run_id, upload.shard))?.attempt else -1
+    match result.0 {
+      :stored => earlier < upload.attempt
+      :repeated => earlier == upload.attempt
+      :superseded => earlier > upload.attempt
+    }
+  }
+
+  outcome = accept(edit state, upload, now)
+  if outcome is not :stored { return (outcome, []) }
+  (outcome, comparisons.mark_due(edit state, upload.run_id, now))
+}
+
+// Stores a shard if its attempt is the highest so far, and starts its run if it's the first.
+fn accept(edit state: State, upload: Upload, now: Moment) -> Outcome {
+  claim if is_valid(old state) { benchmarks_are_counted(state) }
 
   known_run = state.runs.get(upload.run_id)
   var run = known_run else new_run(upload, state.runs_started + 1, now)
@@ -68,6 +107,7 @@ fn accept(edit state: State, upload: Upload, now: Moment) -> Outcome {
   state.runs.put(upload.run_id, run)
   shard = Shard { attempt: upload.attempt, results: upload.results }
   state.shards.put((upload.run_id, upload.shard), shard)
+  proof validity.storing_a_shard_moves_one_count(old state, state, upload.run_id, upload.shard)
   :stored
 }
 
