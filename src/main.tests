@@ -1,11 +1,12 @@
 // These tests run the real server on a simulated network, disk and clock.
+import json
 import multipart
 import tasks
 import server/scenarios {
-  TestClient, anonymous, power_loss, run_command, set_disk_fault, start, wait,
+  TestClient, anonymous, kill, power_loss, run_command, send_sigterm, set_disk_fault, start, wait,
 }
 import ./lab { Form, holder_of, log_in, new_key, send, send_parts }
-import ./model { RunNumber, Sent }
+import ./model { Sent }
 
 with scenarios
 
@@ -316,66 +317,152 @@ test "while a retry is being compared, the dashboard doesn't get the old verdict
 }
 
 fn form_of(sent: Sent) -> Form {
+  lines = sent.rows.map(row => "{row.benchmark.name},{row.whole}.{row.thousandths.zero_pad(3)}\n")
   Form {
-    run_id: "r{sent.run}",
-    machine_class: model.class_of(sent.run),
+    run_id: sent.run.id,
+    machine_class: sent.run.class,
     shard: "{sent.shard()}",
-    shard_count: "{model.shard_count_of(sent.run)}",
+    shard_count: "{sent.run.shard_count}",
     attempt: "{sent.attempt}",
-    rows: sent.rows.map(((benchmark, time)) => "{benchmark.name},{time}\n").join(""),
+    rows: lines.join(""),
   }
 }
 
-fn expect_as_in_model(viewer: TestClient, log: [Sent], run: RunNumber) {
-  for shard in 1..=model.shard_count_of(run) {
-    stored = viewer.get("/runs/r{run}/shards/{shard}")
+// The uploads that a test has sent, and the floor that the server had for each.
+data History { log: List<Sent> = [], floors: List<model.Floor> = [] }
+
+fn History.send(edit self, machine: TestClient, sent: Sent, floor: model.Floor) {
+  expected = model.outcome(@log, sent)
+  reply = send(machine, form_of(sent))
+  @log.push(sent)
+  @floors.push(floor)
+
+  if expected == "other_results" {
+    expect reply.status() == 409 and reply.text_at("error") == expected
+  } else {
+    expect reply.status() == 200 and reply.text_at("outcome") == expected
+    expect reply.json_at("is_run_complete") == "{model.is_complete(@log, sent.run)}"
+  }
+}
+
+fn expect_shards_as_in_model(viewer: TestClient, log: [Sent], run: model.Run) {
+  for shard in 1..=run.shard_count {
+    reply = viewer.get("/runs/{run.id}/shards/{shard}")
     match model.kept(log, run, shard) {
-      some(sent) => expect stored.int_at("attempt") == sent.attempt
-      none => expect stored.status() == 404
+      some(sent) => {
+        expect reply.int_at("attempt") == sent.attempt
+        expect json.decode<Map<Text, model.Summary>>(reply.json_at("results"))
+          == model.summaries(sent.rows)
+      }
+      none => expect reply.status() == 404
     }
   }
+}
 
-  reply = viewer.get("/runs/r{run}/verdicts")
+fn expect_verdicts_as_in_model(viewer: TestClient, history: History, run: model.Run) {
+  log = history.log
+  reply = viewer.get("/runs/{run.id}/verdicts")
   if not model.is_complete(log, run) {
     expect reply.text_at("error")
-      == if log.any(it => it.run == run) { "incomplete" } else { "not_found" }
+      == if model.started(log).has(run) { "incomplete" } else { "not_found" }
     return
   }
 
-  baseline = model.baseline(log, run).map(other => "\"r{other}\"") else "null"
+  floor = history.floors[model.compared_after(log, run)]
+  baseline = model.baseline(log, run).map(other => json.quote(other.id)) else "null"
   expect reply.json_at("comparison.baseline_run_id") == baseline
+  expect json.decode<verdicts.Percent>(reply.json_at("comparison.floor_percent")).units
+    == floor.hundredths
 
-  lines = List.filled_by(reply.int_at("verdicts.size"), i => {
-    "{reply.text_at("verdicts.{i}.benchmark")} {reply.text_at("verdicts.{i}.verdict")}"
-  })
-
-  expect lines == model.verdicts(log, run)
-  expect reply.int_at("comparison.flagged_count") == lines.count(line => line.ends_with("flagged"))
+  expected = model.verdicts(log, run, floor)
+  flagged = expected.filter(it => it.verdict == "flagged")
+  only_flagged = viewer.get("/runs/{run.id}/verdicts?only_flagged=true")
+  expect json.decode<List<model.Verdict>>(reply.json_at("verdicts")) == expected
+  expect json.decode<List<model.Verdict>>(only_flagged.json_at("verdicts")) == flagged
+  expect reply.int_at("comparison.flagged_count") == flagged.size
+  expect viewer.get("/runs/{run.id}").json_at("comparison") == reply.json_at("comparison")
 }
 
-// Each upload has a flag that says whether to look at every run after it.
-test "the service agrees with a plain model of the spec" (steps: List<(Sent, Bool)>) {
-  set_time_limit(5m)
+fn expect_as_in_model(viewer: TestClient, history: History) {
+  log = history.log
+  listed = viewer.get("/runs")
+  expect listed.int_at("runs.size") == model.started(log).size
+  for i, run in model.started(log).reversed() {
+    expect listed.text_at("runs.{i}.run_id") == run.id
+    expect listed.text_at("runs.{i}.machine_class") == run.class
+    expect listed.json_at("runs.{i}.missing_shards") == json.encode(model.missing_shards(log, run))
+    expect listed.text_at("runs.{i}.status")
+      == if model.is_complete(log, run) { "compared" } else { "incomplete" }
+  }
+
+  for run in model.Run.all {
+    expect_shards_as_in_model(viewer, log, run)
+    expect_verdicts_as_in_model(viewer, history, run)
+  }
+}
+
+type Step =
+  | upload(Sent)
+  | finish_run(Sent)  // It's followed by each shard that its run still lacks, with no benchmarks.
+  | look
+  | restart(Stop)
+  | set_floor(model.Floor)
+
+type Stop = sigterm | kill | power_loss
+
+// Takes the steps on a new server, and compares it with the model at each look and at the end.
+fn play(steps: [Step]) {
   with_server(() => {
     admin = log_in()
     machine = new_key(admin, "machine")
-    var log = List<Sent>()
-    for i, (sent, looks) in steps {
-      reply = send(machine, form_of(sent))
-      if reply.status() != 200 {
-        expect reply.text_at("error") == "other_results"
-        expect model.kept(log, sent.run, sent.shard()) is some(first)
-          and first.attempt == sent.attempt
-          and first.rows != sent.rows
-      }
+    var history = History {}, floor = model.Floor.usual
+    for step in steps + [Step.look] {
+      match step {
+        :upload(sent) => history.send(machine, sent, floor)
+        :finish_run(sent) => {
+          history.send(machine, sent, floor)
+          for shard in model.missing_shards(history.log, sent.run) {
+            history.send(machine, Sent { ..sent, pick: shard - 1, rows: [] }, floor)
+          }
+        }
+        :look => {
+          wait(100ms)
+          expect_as_in_model(admin, history)
+        }
+        :restart(stop) => {
+          match stop {
+            :sigterm => send_sigterm()
+            :kill => kill()
+            :power_loss => power_loss()
+          }
 
-      log.push(sent)
-      if looks or i == steps.size - 1 {
-        wait(100ms)
-        for run in 0..=4 { expect_as_in_model(admin, log, run) }
+          start([])
+        }
+        :set_floor(new_floor) => {
+          wait(100ms)  // A comparison that was still due could have either floor.
+          start(["FLOOR_PERCENT={new_floor.percent}"])
+          floor = new_floor
+        }
       }
     }
   })
+}
+
+test "the service agrees with a plain model of the spec" (steps: List<Step>) {
+  set_time_limit(5m)
+  play(steps)
+}
+
+// Random steps seldom have enough runs for a late one to land between two others.
+test "it still agrees once most runs are complete" (first: [Sent; 6], steps: List<Step>) {
+  set_time_limit(5m)
+  var opening = List<Step>()
+  for i, sent in first {
+    in_turn = Sent { ..sent, run: model.Run.all[i] }
+    opening.push(if in_turn.run is :b | :d { :upload(in_turn) } else { :finish_run(in_turn) })
+  }
+
+  play(opening + steps)
 }
 
 // `simulate` runs this many times, with the server's tasks in a different order each time.
@@ -385,17 +472,13 @@ test "shards and retries that arrive at once end up as if they'd come one by one
     machine = new_key(admin, "machine")
 
     // These two fix the order in which the runs start.
-    first: List<Sent> = [
-      Sent { run: 1, pick: 0, attempt: 0, rows: [(:sort, 110)] },
-      Sent { run: 3, pick: 0, attempt: 0, rows: [(:sort, 100)] },
-    ]
-
+    first: List<Sent> = [timing(:b, 0, 0, :sort, 110), timing(:d, 0, 0, :sort, 100)]
     racing: List<Sent> = [
-      Sent { run: 3, pick: 1, attempt: 0, rows: [(:hash, 110)] },
-      Sent { run: 3, pick: 0, attempt: 2, rows: [(:sort, 105)] },
-      Sent { run: 3, pick: 0, attempt: 1, rows: [(:sort, 101)] },
-      Sent { run: 1, pick: 1, attempt: 0, rows: [(:hash, 109)] },
-      Sent { run: 1, pick: 0, attempt: 1, rows: [(:sort, 100)] },
+      timing(:d, 1, 0, :hash, 110),
+      timing(:d, 0, 2, :sort, 105),
+      timing(:d, 0, 1, :sort, 101),
+      timing(:b, 1, 0, :hash, 109),
+      timing(:b, 0, 1, :sort, 100),
     ]
 
     for sent in first { expect send(machine, form_of(sent)).status() == 200 }
@@ -404,7 +487,19 @@ test "shards and retries that arrive at once end up as if they'd come one by one
     expect statuses.all(status => status == 200)
 
     wait(1s)
-    for run in [1, 3] { expect_as_in_model(admin, first + racing, run) }
-    expect model.verdicts(first + racing, 3) == ["hash passed", "sort flagged"]
+    log = first + racing
+    expect_as_in_model(admin, History { log, floors: List.filled(log.size, model.Floor.usual) })
+    expect model.verdicts(log, :d, :usual).map(it => "{it.benchmark} {it.verdict}")
+      == ["hash passed", "sort flagged"]
   })
+}
+
+fn timing(
+  run: model.Run,
+  pick: model.Pick,
+  attempt: model.Attempt,
+  benchmark: model.Benchmark,
+  whole: model.Whole,
+) -> Sent {
+  Sent { run, pick, attempt, rows: [model.Row { benchmark, whole }] }
 }

@@ -1,24 +1,38 @@
-// A slow, plain model of the spec, for a floor of 2%. It keeps every upload, and works each answer
-// out from scratch. It calls none of the service's code.
+// A slow, plain model of the spec. It keeps every upload, and works each answer out from scratch.
+// It calls none of the service's code.
+import json { Json }
 
-// These types are small, so that generated uploads often meet in one run or one shard.
-pub type RunNumber = Int where 0 <= it <= 4
-pub type Small = Int where 0 <= it <= 2
-pub type Benchmark = sort | hash
-pub type Time = Int where 100 <= it <= 110
-
-pub data Sent { run: RunNumber, pick: Small, attempt: Small, rows: List<(Benchmark, Time)> }
-
-pub fn class_of(run: RunNumber) -> Text {
-  if run == 2 { "x86" } else { "arm" }
+// One id begins another, and so does one class. The ids aren't in the order that they sort in.
+pub table Run | id: Str | class: Str | shard_count: Int {
+  a           | "r10"   | "arm"      | 1
+  b           | "r1"    | "arm"      | 2
+  c           | "r"     | "arm64"    | 1
+  d           | "r2"    | "arm"      | 2
+  e           | "R1"    | "arm"      | 3
+  f           | "r100"  | "arm64"    | 11
 }
 
-pub fn shard_count_of(run: RunNumber) -> Int { 1 + run % 2 }
+pub table Floor | percent: Str | hundredths: Int {
+  usual         | "2"          | 200
+  zero          | "0"          | 0
+  odd           | "2.33"       | 233
+  high          | "7.5"        | 750
+}
 
-pub fn Sent.shard(self) -> Int { 1 + @pick % shard_count_of(@run) }
+// These types are small, so that generated uploads often meet in one run or one shard.
+pub type Pick = Int where 0 <= it <= 10
+pub type Attempt = Int where 0 <= it <= 2
+pub type Benchmark = hash | sort | sort2
+pub type Whole = Int where 100 <= it <= 110
+pub type Thousandths = Int where 0 <= it <= 999
+
+pub data Row { benchmark: Benchmark, whole: Whole, thousandths: Thousandths = 0 }
+pub data Sent { run: Run, pick: Pick, attempt: Attempt, rows: List<Row> }
+
+pub fn Sent.shard(self) -> Int { 1 + @pick % @run.shard_count }
 
 // Returns the first upload of the shard's highest attempt.
-pub fn kept(log: [Sent], run: RunNumber, shard: Int) -> Sent? {
+pub fn kept(log: [Sent], run: Run, shard: Int) -> Sent? {
   var best: Sent? = none
   for sent in log {
     if sent.run == run and sent.shard() == shard and sent.attempt > (best?.attempt else -1) {
@@ -29,55 +43,104 @@ pub fn kept(log: [Sent], run: RunNumber, shard: Int) -> Sent? {
   best
 }
 
-pub fn is_complete(log: [Sent], run: RunNumber) -> Bool {
-  every shard in 1..=shard_count_of(run) { kept(log, run, shard) is not none }
+// Returns the outcome or the error that the next upload gets.
+pub fn outcome(log: [Sent], next: Sent) -> Text {
+  earlier = kept(log, next.run, next.shard()) else return "stored"
+  if earlier.attempt < next.attempt { return "stored" }
+  if earlier.attempt > next.attempt { return "superseded" }
+  if summaries(earlier.rows) == summaries(next.rows) { "repeated" } else { "other_results" }
 }
 
-pub fn baseline(log: [Sent], run: RunNumber) -> RunNumber? {
-  var started = List<RunNumber>(), found: RunNumber? = none
-  for sent in log { _ = started.push_unique(sent.run) }
-  for other in started {
+pub fn missing_shards(log: [Sent], run: Run) -> List<Int> {
+  List.filled_by(run.shard_count, i => i + 1).filter(shard => kept(log, run, shard) is none)
+}
+
+pub fn is_complete(log: [Sent], run: Run) -> Bool { missing_shards(log, run).is_empty() }
+
+// Returns the runs in the order that they started.
+pub fn started(log: [Sent]) -> List<Run> {
+  var runs = List<Run>()
+  for sent in log { _ = runs.push_unique(sent.run) }
+  runs
+}
+
+pub fn baseline(log: [Sent], run: Run) -> Run? {
+  var found: Run? = none
+  for other in started(log) {
     if other == run { break }
-    if class_of(other) == class_of(run) and is_complete(log, other) { found = other }
+    if other.class == run.class and is_complete(log, other) { found = other }
   }
 
   found
 }
 
-fn times(log: [Sent], run: RunNumber, benchmark: Benchmark) -> List<Int> {
-  var found = List<Int>()
-  for shard in 1..=shard_count_of(run) {
-    sent = kept(log, run, shard) else panic("the run is complete")
-    for (name, time) in sent.rows {
-      if name == benchmark { found.push(time) }
+fn kept_of(log: [Sent], run: Run?) -> List<Sent> {
+  known = run else return []
+  List.filled_by(known.shard_count, i => i + 1).filter_map(shard => kept(log, known, shard))
+}
+
+// Returns the position of the last upload that changed what a complete run's comparison reads.
+pub fn compared_after(log: [Sent], run: Run) -> Int {
+  for at in reverse 0..log.size {
+    if inputs(log[..at], run) != inputs(log, run) { return at }
+  }
+
+  panic("the run is complete")
+}
+
+fn inputs(log: [Sent], run: Run) -> List<Sent> {
+  kept_of(log, run) + kept_of(log, baseline(log, run))
+}
+
+// These are as README.md has them. The model's arithmetic is in whole thousandths.
+pub type Nanoseconds = Decimal(3)
+pub data Summary is Json { time_ns: Nanoseconds, spread_ns: Nanoseconds }
+
+pub data Verdict is Json {
+  benchmark: Text,
+  verdict: Text,
+  run: Summary?,
+  baseline: Summary?,
+  slowdown_ns: Nanoseconds? = none,
+  noise_band_ns: Nanoseconds? = none,
+}
+
+pub fn summaries(rows: [Row]) -> Map<Text, Summary> {
+  var found = Map<Text, Summary>()
+  for benchmark in Benchmark.all {
+    own_rows = rows.filter(row => row.benchmark == benchmark)
+    times = own_rows.map(row => row.whole * 1_000 + row.thousandths).sorted()
+    if times.is_empty() { continue }
+    found[benchmark.name] = Summary {
+      time_ns: Nanoseconds.units(times[0]),
+      spread_ns: Nanoseconds.units(times[times.size - 1] - times[0]),
     }
   }
 
-  found.sorted()
+  found
 }
 
-// Returns a line such as "sort flagged" for each benchmark, in order of name.
-pub fn verdicts(log: [Sent], run: RunNumber) -> List<Text> {
-  var lines = List<Text>()
-  for benchmark in [Benchmark.hash, Benchmark.sort] {
-    now = times(log, run, benchmark)
-    was: List<Int> = if baseline(log, run) is some(other) {
-      times(log, other, benchmark)
-    } else {
-      []
-    }
+// Returns a verdict for each benchmark, in order of name.
+pub fn verdicts(log: [Sent], run: Run, floor: Floor) -> List<Verdict> {
+  now = summaries(kept_of(log, run).flat_map(sent => sent.rows))
+  was = summaries(kept_of(log, baseline(log, run)).flat_map(sent => sent.rows))
+  Benchmark.all.filter_map(it => verdict(it.name, now.get(it.name), was.get(it.name), floor))
+}
 
-    if now.is_empty() and was.is_empty() { continue }
-    lines.push("{benchmark.name} {verdict(now, was)}")
+fn verdict(benchmark: Str, run: Summary?, baseline: Summary?, floor: Floor) -> Verdict? {
+  if run is none and baseline is none { return none }
+  now = run else return Verdict { benchmark, verdict: "removed", run, baseline }
+  was = baseline else return Verdict { benchmark, verdict: "added", run, baseline }
+
+  slowdown = now.time_ns.units - was.time_ns.units
+  spread = max(now.spread_ns.units, was.spread_ns.units)
+  is_over_floor = slowdown * 100 * 100 > was.time_ns.units * floor.hundredths
+  Verdict {
+    benchmark,
+    verdict: if slowdown > spread and is_over_floor { "flagged" } else { "passed" },
+    run,
+    baseline,
+    slowdown_ns: Nanoseconds.units(slowdown),
+    noise_band_ns: Nanoseconds.units(max(spread, was.time_ns.units * floor.hundredths / 10_000)),
   }
-
-  lines
-}
-
-fn verdict(now: [Int], was: [Int]) -> Text {
-  if was.is_empty() { return "added" }
-  if now.is_empty() { return "removed" }
-  slowdown = now[0] - was[0]
-  spread = max(now[now.size - 1] - now[0], was[was.size - 1] - was[0])
-  if slowdown > spread and slowdown * 100 > was[0] * 2 { "flagged" } else { "passed" }
 }
