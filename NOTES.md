@@ -35,6 +35,10 @@
   its spread is 0.
 - If several shards of a run time the same benchmark, all of their timings count.
 - The first complete run of a class has no baseline, so all of its benchmarks are `added`.
-- A new floor applies to comparisons made from then on. Each comparison shows the floor that it used.
+- A new floor applies to comparisons made from then on, including those that were still due at the
+  restart and those that a late upload causes. Each comparison shows the floor that it used.
 - Any machine's key may upload any shard of any run. A key works until it's revoked.
+- An upload whose key is revoked while it's arriving stores nothing. It gets 401, or 504 `unsure` if
+  the server cut it off first, which it does within 30 s. Sending it again gets 401.
+- Logging out ends only that session. The admin's other sessions and all keys go on working.
 - Runs are kept for good, including those that never become complete.

@@ -113,6 +113,50 @@ test "only the admin manages keys, and a revoked key stops working" {
   })
 }
 
+// The shorter upload ends before the server looks at the key again, so only its save can notice.
+// The server library cuts the longer one off, and words that as it does any write that it stops.
+test "an upload stores nothing if its key is revoked while it's arriving" {
+  (duration, status) = each((10s, 401), (2m, 504))
+  with_server(() => {
+    admin = log_in()
+    created = admin.post("/keys/machine", `{"label":"rack 7"}`)
+    (revoked, other) = (holder_of(created, "revoked"), new_key(admin, "machine"))
+    rows = "sort,100\n".repeat(1_000)
+
+    (refused, accepted, _) = tasks.all(
+      () => send(revoked.with_slow_body(duration).with_timeout(5m), Form { run_id: "a", rows }),
+      () => send(other.with_slow_body(duration).with_timeout(5m), Form { run_id: "b", rows }),
+      () => {
+        wait(5s)
+        expect admin.delete("/keys/machine/{created.text_at("id")}").status() == 204
+      },
+    )
+
+    expect refused.status() == status and admin.get("/runs/a").status() == 404
+    expect send(revoked, Form { run_id: "a", rows }).status() == 401
+    expect accepted.status() == 200 and admin.get("/runs/b").status() == 200
+  })
+}
+
+test "logging out ends that session for good, and no other session or key" {
+  with_server(() => {
+    (admin, elsewhere) = (log_in(), log_in())
+    (machine, viewer) = (new_key(admin, "machine"), new_key(admin, "dashboard"))
+    for other in [anonymous(), machine, viewer] { expect other.post("/logout", "").status() == 401 }
+
+    expect admin.post("/logout", "").status() == 204
+    if each(false, true) {
+      power_loss()
+      start([])
+    }
+
+    expect admin.get("/runs").status() == 401 and admin.get("/keys/machine").status() == 401
+    expect admin.post("/keys/machine", `{"label":"late"}`).status() == 401
+    expect elsewhere.get("/keys/machine").int_at("keys.size") == 1
+    expect send(machine, Form {}).status() == 200 and viewer.get("/runs").status() == 200
+  })
+}
+
 test "an old session needs the password to make a key" {
   with_server(() => {
     admin = log_in()
@@ -235,6 +279,51 @@ test "the lab's floor is a setting" {
     run = admin.get("/runs/b")
     expect run.int_at("comparison.flagged_count") == 1
     expect run.json_at("comparison.floor_percent") == "7.50"
+  })
+}
+
+// Returns a run's floor and its first verdict, as in "2.00 passed".
+fn floor_and_verdict(viewer: TestClient, run_id: Str) -> Text {
+  reply = viewer.get("/runs/{run_id}/verdicts")
+  "{reply.json_at("comparison.floor_percent")} {reply.text_at("verdicts.0.verdict")}"
+}
+
+test "a new floor applies to the comparisons that are made after the restart" {
+  with_server(() => {
+    admin = log_in()
+    machine = new_key(admin, "machine")
+    _ = send(machine, Form { run_id: "a", rows: "sort,100" })
+    _ = send(machine, Form { run_id: "b", rows: "sort,105" })
+    wait(1s)
+
+    start(["FLOOR_PERCENT=10"])
+    _ = send(machine, Form { run_id: "c", rows: "sort,110" })
+    wait(1m)
+    expect floor_and_verdict(admin, "b") == "2.00 flagged"
+    expect floor_and_verdict(admin, "c") == "10.00 passed"
+
+    _ = send(machine, Form { run_id: "a", attempt: "2", rows: "sort,100" })
+    wait(1s)
+    expect floor_and_verdict(admin, "b") == "10.00 passed"
+  })
+}
+
+test "a comparison that was still due at the restart gets the new floor" {
+  with_server(() => {
+    admin = log_in()
+    machine = new_key(admin, "machine")
+    _ = send(machine, Form { run_id: "a", rows: "sort,100" })
+    wait(1s)
+
+    set_disk_fault(:slow(5s))
+    expect send(machine, Form { run_id: "b", rows: "sort,105" }).status() == 200
+    expect admin.get("/runs/b").text_at("status") == "comparing"
+    power_loss()
+    set_disk_fault(:ok)
+
+    start(["FLOOR_PERCENT=10"])
+    wait(1s)
+    expect floor_and_verdict(admin, "b") == "10.00 passed"
   })
 }
 
