@@ -11,7 +11,8 @@
 - **May a verdict change?** Yes. A retry may come after its run was compared, and an earlier run may
   become complete after a later one. The runs that this affects are compared again.
 - **What if one attempt arrives twice with different results?** Neither is the higher, so the first
-  stays, and the second is refused.
+  stays, and the second is refused. That lets a machine which guesses all of a shard's results
+  exactly find out that it's right, by getting `repeated`.
 
 ## What must always hold
 1. The result that's kept for a shard is the one from its highest attempt, whatever order the

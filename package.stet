@@ -7,3 +7,6 @@ limits src/main.stet
   // `including` lets an operator link a subfolder to another disk, which they name in MORE_DATA.
   may edit ($DATA or data) including $MORE_DATA
   nobody may use saved_state.Tx.skip_proof
+  // Only a machine's upload stores a shard, and only logging in is open to anyone.
+  only src/upload may use src/shards.receive
+  only src/accounts may use http.Anyone.admit
