@@ -61,6 +61,14 @@ pub fn current(state: State, id: RunId) -> Comparison? {
 // Whether the run is compared or due if it's complete, and isn't due if it's not.
 pub fn is_accounted_for(state: State, id: RunId) -> Bool {
   claim if is_valid(state) { result }
+  claim if result and state.runs.row(id) is some(run) and run.is_complete() {
+    state.due.row(id) is not none
+      or (state.comparisons.row(id) is some(saved) and is_sound(saved.basis, state.runs, id))
+  }
+
+  claim if result and state.due.row(id) is not none {
+    state.runs.row(id) is some(run) and run.is_complete()
+  }
 
   if state.runs.get(id) is some(run) and run.is_complete() {
     state.due.has(id) or current(state, id) is not none
