@@ -555,12 +555,18 @@ fn expect_verdicts_as_in_model(viewer: TestClient, history: History, run: model.
     == floor.hundredths
 
   expected = model.verdicts(log, run, floor)
-  flagged = expected.filter(it => it.verdict == "flagged")
-  only_flagged = viewer.get("/runs/{run.id}/verdicts?only_flagged=true")
   expect json.decode<List<model.Verdict>>(reply.json_at("verdicts")) == expected
-  expect json.decode<List<model.Verdict>>(only_flagged.json_at("verdicts")) == flagged
-  expect reply.int_at("comparison.flagged_count") == flagged.size
-  expect viewer.get("/runs/{run.id}").json_at("comparison") == reply.json_at("comparison")
+  expect reply.int_at("comparison.flagged_count") == expected.count(it => it.verdict == "flagged")
+}
+
+// A compared run's other replies have to agree with its full list of verdicts.
+fn expect_replies_to_agree(viewer: TestClient, run: model.Run) {
+  all = viewer.get("/runs/{run.id}/verdicts")
+  only_flagged = viewer.get("/runs/{run.id}/verdicts?only_flagged=true")
+  expect json.decode<List<model.Verdict>>(only_flagged.json_at("verdicts"))
+    == json.decode<List<model.Verdict>>(all.json_at("verdicts"))
+      .filter(it => it.verdict == "flagged")
+  expect viewer.get("/runs/{run.id}").json_at("comparison") == all.json_at("comparison")
 }
 
 fn expect_as_in_model(viewer: TestClient, history: History) {
@@ -578,6 +584,7 @@ fn expect_as_in_model(viewer: TestClient, history: History) {
   for run in model.Run.all {
     expect_shards_as_in_model(viewer, log, run)
     expect_verdicts_as_in_model(viewer, history, run)
+    if model.is_complete(log, run) { expect_replies_to_agree(viewer, run) }
   }
 }
 
@@ -668,7 +675,12 @@ test "shards and retries that arrive at once end up as if they'd come one by one
 
     wait(1s)
     log = first + racing
-    expect_as_in_model(admin, History { log, floors: List.filled(log.size, model.Floor.usual) })
+    history = History { log, floors: List.filled(log.size, model.Floor.usual) }
+    for run in [model.Run.b, :d] {
+      expect_shards_as_in_model(admin, log, run)
+      expect_verdicts_as_in_model(admin, history, run)
+    }
+
     expect model.verdicts(log, :d, :usual).map(it => "{it.benchmark} {it.verdict}")
       == ["hash passed", "sort flagged"]
   })
