@@ -28,3 +28,14 @@ test "the limit on a run's benchmarks counts only the attempts that are kept" {
   expect accept(edit state, upload_of(1, 2, 29_999), now) is :stored
   expect accept(edit state, upload_of(2, 1, 20_001), now) is :stored
 }
+
+test "retries that move benchmarks between shards are kept, whichever comes first" {
+  var state = State.empty()
+  first_attempts = [upload_of(1, 1, 30_000), upload_of(2, 1, 20_000)]
+  var retries: List<Upload> = [upload_of(1, 2, 20_000), upload_of(2, 2, 30_000)]
+  if each(false, true) { retries.reverse() }
+
+  for upload in first_attempts { expect accept(edit state, upload, Moment.epoch()) is :stored }
+  for upload in retries { expect accept(edit state, upload, Moment.epoch()) is :stored }
+  expect state.shards.get(("r1", 1))?.attempt == 2 and state.shards.get(("r1", 2))?.attempt == 2
+}
