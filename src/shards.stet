@@ -20,6 +20,12 @@ pub type Outcome =
 
 pub type Refusal = other_machine_class | other_shard_count | other_results | too_many_benchmarks
 
+// Whether the upload has its run's machine class and count of shards, or is the run's first.
+spec fn is_for_its_run(state: State, upload: Upload) -> Bool {
+  run = state.runs.row(upload.run_id) else return true
+  run.machine_class == upload.machine_class and run.shard_count() == upload.shard_count
+}
+
 // Whether the upload contradicts what's stored, or would give its run too many benchmarks.
 spec fn has_to_be_refused(state: State, upload: Upload) -> Bool {
   run = state.runs.row(upload.run_id) else return upload.results.size > max_benchmarks
@@ -50,6 +56,11 @@ pub fn receive(edit state: State, upload: Upload, now: Moment) -> (Outcome, List
           } else {
             kept.attempt == upload.attempt and identical(kept.results, upload.results)
           }
+  }
+
+  // No order of uploads loses a shard's highest attempt, whatever the run's other shards hold.
+  claim if is_for_its_run(old state, upload) {
+    state.shards.row((upload.run_id, upload.shard)) is some(kept) and kept.attempt >= upload.attempt
   }
 
   claim state.shards.differs_only_at((old state).shards, (upload.run_id, upload.shard))
