@@ -13,6 +13,10 @@
 - **What if one attempt arrives twice with different results?** Neither is the higher, so the first
   stays, and the second is refused. That lets a machine which guesses all of a shard's results
   exactly find out that it's right, by getting `repeated`.
+- **Is 50,000 benchmarks a run enough?** The spec has no limit, but a run is compared in memory. A
+  benchmark counts once for each shard that lists it, so 100 shards that each time the same 501 are
+  over the limit. Such a run is stored but gets no verdicts, and nor does the run whose baseline it
+  is. The alternative is to skip it as a baseline, which the spec's "most recent" rules out.
 
 ## What must always hold
 1. The result that's kept for a shard is the one from its highest attempt, whatever order the
@@ -23,7 +27,7 @@
 4. A benchmark is flagged only if it slowed by more than its own spread and the lab's floor.
 5. The dashboard never gets verdicts that a later upload has made out of date.
 6. An upload that was acknowledged is never lost, and every complete run gets its verdicts, even
-   after a crash.
+   after a crash, unless it or its baseline is over the limit on benchmarks.
 7. Only the lab's machines can upload, and only its dashboard and its admin can read.
 
 ## Other rules

@@ -4,9 +4,9 @@
 // It records the revisions of the runs that it read, and counts only while those are the latest.
 import ./baselines { baseline_of, may_be_baseline, may_succeed, successor_of }
 import ./pooling { results_of, timings_of }
-import ./results { Name, Results }
+import ./results { max_benchmarks, Name, Results }
 import ./state { Baseline, Basis, Comparison, Run, RunId, Runs, State }
-import ./validity { is_valid, starts_are_distinct }
+import ./validity { benchmarks_in_first, is_valid, starts_are_distinct }
 import ./verdicts { Floor, Verdicts }
 
 // Whether this is the basis that the spec asks for.
@@ -134,9 +134,33 @@ pub type Draft {
 }
   claim verdicts.agree_with(@verdicts, @floor, @flagged_count)
 
-// Compares the run with its baseline, or returns none if that isn't due.
+spec fn lists_too_many(state: State, id: RunId) -> Bool {
+  state.runs.row(id) is some(run)
+    and benchmarks_in_first(state, id, run.shard_count()) > max_benchmarks
+}
+
+// Whether the run is complete, but it or its baseline lists too many benchmarks to be compared. It
+// then stays due, since a retry may make it fit. Refusing an upload for this instead would make
+// what's stored depend on the order in which the retries came.
+pub fn is_over_limit(state: State, id: RunId) -> Bool {
+  claim if result { state.runs.row(id) is some(run) and run.is_complete() }
+  claim every basis: Basis {
+    if is_valid(state) and is_sound(basis, state.runs, id) {
+      result
+        == (lists_too_many(state, id)
+          or (basis.baseline is some(used) and lists_too_many(state, used.run_id)))
+    }
+  }
+
+  run = state.runs.get(id) else return false
+  if not run.is_complete() { return false }
+  in_baseline = baseline_of(state.runs, run)?.1.benchmark_count else 0
+  max(run.benchmark_count, in_baseline) > max_benchmarks
+}
+
+// Compares the run with its baseline, or returns none if that isn't due or is over the limit.
 pub fn draft(state: State, id: RunId, floor: Floor) -> Draft? {
-  claim (result is not none) == (state.due.row(id) is not none)
+  claim (result is not none) == (state.due.row(id) is not none and not is_over_limit(state, id))
   claim if result is some(made) {
     made.run_id == id
       and made.floor == floor
@@ -144,7 +168,7 @@ pub fn draft(state: State, id: RunId, floor: Floor) -> Draft? {
       and are_right(made.verdicts, state, id, made.basis.baseline, floor)
   }
 
-  if not state.due.has(id) { return none }
+  if not state.due.has(id) or is_over_limit(state, id) { return none }
   basis = basis_of(state.runs, id) else panic("a run that's due is complete")
   baseline = if basis.baseline is some(used) { results_of(state, used.run_id) } else { Results() }
   judged = verdicts.judge(results_of(state, id), baseline, floor)

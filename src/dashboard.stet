@@ -4,8 +4,8 @@ import json { Json }
 import server/http { Request }
 import server/verbs { Verbs }
 import ./access { Viewer }
-import ./comparisons { is_sound }
-import ./results { Name, Nanoseconds, Timings }
+import ./comparisons { is_over_limit, is_sound }
+import ./results { max_benchmarks, Name, Nanoseconds, Timings }
 import ./state { database, Comparison, MachineClass, Run, RunId, ShardNumber, State }
 import ./validity { is_valid }
 import ./verdicts { Floor, Measured, Verdict, Verdicts }
@@ -51,7 +51,7 @@ fn comparison_view(comparison: Comparison) -> ComparisonView {
   }
 }
 
-type Status = incomplete | comparing | compared
+type Status = incomplete | over_limit | comparing | compared
 
 data RunView is Json {
   run_id: Text,
@@ -67,7 +67,9 @@ fn run_view(state: State, run_id: RunId, run: Run) -> RunView {
   claim (result.status is :incomplete) == not run.is_complete()
   claim if result.comparison is some(shown) { shows_current(shown, state, run_id) }
   claim if result.status is :compared { result.comparison is not none }
-  claim if is_valid(state) and is_done(state, run_id) { result.status is not :comparing }
+  claim if is_valid(state) and is_done(state, run_id) { result.status is :incomplete | :compared }
+  claim if result.status is :over_limit { is_over_limit(state, run_id) }
+  claim if result.status is :comparing { not is_over_limit(state, run_id) }
 
   var missing_shards = List<Int>()
   for shard in 1..=run.shard_count() {
@@ -77,10 +79,12 @@ fn run_view(state: State, run_id: RunId, run: Run) -> RunView {
   comparison = comparisons.current(state, run_id)
   status: Status = if not run.is_complete() {
     :incomplete
-  } else if comparison is none {
-    :comparing
-  } else {
+  } else if comparison is not none {
     :compared
+  } else if is_over_limit(state, run_id) {
+    :over_limit
+  } else {
+    :comparing
   }
 
   RunView {
@@ -222,8 +226,16 @@ fn verdicts_view(state: State, run_id: RunId, wanted: VerdictsWanted) -> Verdict
     fail error.conflict("some shards are missing", code: "incomplete")
   }
 
-  comparison = comparisons.current(state, run_id)
-    else fail error.conflict("the run is being compared", code: "comparing")
+  comparison = comparisons.current(state, run_id) else {
+    if is_over_limit(state, run_id) {
+      fail error.conflict(
+        "the shards of the run or of its baseline list over {max_benchmarks} benchmarks in all",
+        code: "over_limit",
+      )
+    }
+
+    fail error.conflict("the run is being compared", code: "comparing")
+  }
 
   stored = state.verdicts.get(run_id) else panic("a comparison is saved with its verdicts")
   VerdictsView {

@@ -496,6 +496,39 @@ test "while a retry is being compared, the dashboard doesn't get the old verdict
   })
 }
 
+// Returns a row for each of the benchmarks with these numbers.
+fn numbered_rows(from: Int, to: Int, time: Int) -> Text {
+  var rows = ""
+  for i in from..to { rows.add("b{i},{time}\n") }
+  rows
+}
+
+test "a run that's over the limit, and the run after it, are compared once a retry makes it fit" {
+  set_time_limit(5m)
+  with_server(() => {
+    admin = log_in()
+    machine = new_key(admin, "machine")
+    first = Form { run_id: "a", shard_count: "2", rows: numbered_rows(0, 25_000, 100) }
+    second = Form { ..first, shard: "2", rows: numbered_rows(25_000, 50_001, 100) }
+    for form in [first, second, Form { run_id: "b", rows: "b0,200" }, Form { run_id: "c" }] {
+      expect send(machine, form).text_at("outcome") == "stored"
+    }
+
+    wait(1m)
+    expect admin.get("/runs/c").text_at("status") == "compared"
+    for run_id in ["a", "b"] {
+      expect admin.get("/runs/{run_id}").text_at("status") == "over_limit"
+      reply = admin.get("/runs/{run_id}/verdicts")
+      expect reply.status() == 409 and reply.text_at("error") == "over_limit"
+    }
+
+    _ = send(machine, Form { ..first, attempt: "2", rows: numbered_rows(0, 24_999, 100) })
+    wait(1s)
+    expect admin.get("/runs/a").text_at("status") == "compared"
+    expect admin.get("/runs/b").int_at("comparison.flagged_count") == 1
+  })
+}
+
 fn form_of(sent: Sent) -> Form {
   lines = sent.rows.map(row => "{row.benchmark.name},{row.whole}.{row.thousandths.zero_pad(3)}\n")
   Form {

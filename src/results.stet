@@ -3,7 +3,8 @@ import csv
 import error
 import streams
 
-// The most benchmarks that a run's shards may list between them. A run is compared in memory.
+// The most benchmarks that a file may list, and that a run's shards may list between them if it's
+// to be compared. A run is compared in memory.
 pub const max_benchmarks = 50_000
 
 pub type Name = Text where 1 <= it.size <= 256
@@ -82,9 +83,11 @@ pub fn read_file(source: fn() -> List<u8>? fails error.Error) -> Results {
 
 fn add_row(edit results: Results, row: Row) {
   add(edit results, row.benchmark, Timings { fastest: row.nanoseconds, slowest: row.nanoseconds })
-  if results.size > max_benchmarks { fail too_many_benchmarks() }
-}
-
-pub fn too_many_benchmarks() -> error.Error {
-  error.new(413, "a run may have {max_benchmarks} benchmarks at most", code: "too_many_benchmarks")
+  if results.size > max_benchmarks {
+    fail error.new(
+      413,
+      "a file may list {max_benchmarks} benchmarks at most",
+      code: "too_many_benchmarks",
+    )
+  }
 }

@@ -1,8 +1,8 @@
 // What an upload does to the stored runs.
 import ./comparisons
-import ./results { max_benchmarks, Results }
+import ./results { Results }
 import ./state { Attempt, MachineClass, Run, RunId, Shard, ShardNumber, State }
-import ./validity { benchmarks_are_counted, benchmarks_in_first, benchmarks_in_shard, is_valid }
+import ./validity { benchmarks_are_counted, is_valid }
 
 pub data Upload {
   run_id: RunId,
@@ -18,7 +18,7 @@ pub type Outcome =
   | repeated    // This attempt is stored already.
   | superseded  // A higher attempt is stored already.
 
-pub type Refusal = other_machine_class | other_shard_count | other_results | too_many_benchmarks
+pub type Refusal = other_machine_class | other_shard_count | other_results
 
 // Whether the upload has its run's machine class and count of shards, or is the run's first.
 spec fn is_for_its_run(state: State, upload: Upload) -> Bool {
@@ -26,21 +26,12 @@ spec fn is_for_its_run(state: State, upload: Upload) -> Bool {
   run.machine_class == upload.machine_class and run.shard_count() == upload.shard_count
 }
 
-// Whether the upload contradicts what's stored, or would give its run too many benchmarks.
+// Whether the upload contradicts what's stored.
 spec fn has_to_be_refused(state: State, upload: Upload) -> Bool {
-  run = state.runs.row(upload.run_id) else return upload.results.size > max_benchmarks
-  if run.machine_class != upload.machine_class or run.shard_count() != upload.shard_count {
-    return true
-  }
-
-  if state.shards.row((upload.run_id, upload.shard)) is some(was)
-      and was.attempt >= upload.attempt {
-    return was.attempt == upload.attempt and was.results != upload.results
-  }
-
-  in_other_shards = benchmarks_in_first(state, upload.run_id, run.shard_count())
-    - benchmarks_in_shard(state, upload.run_id, upload.shard)
-  in_other_shards + upload.results.size > max_benchmarks
+  if not is_for_its_run(state, upload) { return true }
+  state.shards.row((upload.run_id, upload.shard)) is some(was)
+    and was.attempt == upload.attempt
+    and was.results != upload.results
 }
 
 // Takes in an upload, and returns what became of it and the runs that now have to be compared.
@@ -109,10 +100,8 @@ fn accept(edit state: State, upload: Upload, now: Moment) -> Outcome {
     run.benchmark_count -= earlier.results.size
   }
 
-  run.benchmark_count += upload.results.size
-  if run.benchmark_count > max_benchmarks { fail Refusal.too_many_benchmarks }
-
   if known_run is none { state.runs_started += 1 }
+  run.benchmark_count += upload.results.size
   run.has_arrived[upload.shard - 1] = true
   run.revision += 1
   state.runs.put(upload.run_id, run)

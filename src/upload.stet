@@ -49,7 +49,6 @@ fn error_for(refusal: Refusal) -> error.Error {
       error.conflict("the run has another count of shards", code: "other_shard_count")
     :other_results =>
       error.conflict("that attempt has already sent other results", code: "other_results")
-    :too_many_benchmarks => results.too_many_benchmarks()
   }
 }
 
