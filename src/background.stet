@@ -2,6 +2,7 @@
 //
 // The queue is in memory, so it only makes a comparison start promptly. What's still to be done is
 // in the State's `due` table, which is saved along with the upload that caused it.
+import error
 import tasks
 import server/http
 import server/rules
@@ -18,11 +19,12 @@ const worker_count = 2
 const sweep_interval = 30s
 
 pub fn add_tasks(edit router: http.Router<Text>, floor: Floor) {
-  router.background(() => {
-    tasks.each_index(worker_count, _ => work_queue.worker(Queue, id => compare(id, floor)))
-  })
-
+  router.background(() => run_workers(id => compare(id, floor)))
   router.background(sweep)
+}
+
+fn run_workers(work: concurrent fn(RunId) fails error.Error) {
+  tasks.each_index(worker_count, _ => work_queue.worker(Queue, id => work(id)))
 }
 
 // Has the workers compare a run that has just become due.

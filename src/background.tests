@@ -5,3 +5,54 @@ test "one run's retries don't fill the queue ahead of another run" {
   enqueue("other")
   expect Queue.waiting() == 2
 }
+
+const comparison_time = 1s
+
+type Run = a | b | c | d
+type Pause = Int where 0 <= it <= 1_500
+type Count = Int where 1 <= it <= 20
+
+// After a pause, in milliseconds, this many of a run's shards are stored at once.
+data Burst { pause: Pause, run: Run, count: Count }
+
+data Event { id: Text, at: Moment }
+
+shared port Comparisons = Starts { note, all }
+
+type Starts { events: List<Event> = [] }
+
+fn Starts.note(edit self, take event: Event) { @events.push(event) }
+
+fn Starts.all(self) -> List<Event> { @events }
+
+fn compare_slowly(id: RunId) {
+  Comparisons.note(Event { id, at: Clock.now() })
+  _ = tasks.sleep(comparison_time)
+}
+
+// Returns when each burst was sent, once the workers have had time for the last.
+fn send_bursts(bursts: [Burst]) -> List<Event> {
+  var sent = List<Event>()
+  for burst in bursts {
+    _ = tasks.sleep(Duration.from_ms(burst.pause))
+    id = RunId.of(burst.run.name) else panic("a case's name is an identifier")
+    sent.push(Event { id, at: Clock.now() })
+    for _ in 0..burst.count { enqueue(id) }
+  }
+
+  _ = tasks.sleep(1m)
+  sent
+}
+
+// The two workers have at most their own comparisons and those of the three other runs to do first.
+// One that began before the upload doesn't count, since it didn't see it.
+test "a run's comparison starts soon after each upload, however many others there are" (
+  bursts: List<Burst>,
+) with Comparisons = Starts {} {
+  (uploads, _) = tasks.race(() => send_bursts(bursts), () => run_workers(compare_slowly))
+  starts = Comparisons.all()
+  for upload in uploads {
+    latest = upload.at + comparison_time * 2
+    expect starts.any(start => start.id == upload.id and upload.at <= start.at <= latest)
+  }
+}
