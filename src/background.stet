@@ -14,6 +14,18 @@ import ./verdicts { Floor }
 
 pub locked port Queue = work_queue.Queue<RunId, ()>
 
+// The runs that are waiting in the queue. Each needs only one place there, however many of its
+// shards are retried meanwhile.
+locked port Waiting = WaitingRuns { add, remove }
+default Waiting = WaitingRuns {}
+
+type WaitingRuns { ids: Set<RunId> = Set() }
+
+// Returns false if the run is waiting already.
+fn WaitingRuns.add(edit self, id: RunId) -> Bool { @ids.add(id) }
+
+fn WaitingRuns.remove(edit self, id: RunId) { _ = @ids.swap_remove(id) }
+
 pub const queue_capacity = 10_000
 const worker_count = 2
 const sweep_interval = 30s
@@ -24,12 +36,19 @@ pub fn add_tasks(edit router: http.Router<Text>, floor: Floor) {
 }
 
 fn run_workers(work: concurrent fn(RunId) fails error.Error) {
-  tasks.each_index(worker_count, _ => work_queue.worker(Queue, id => work(id)))
+  tasks.each_index(worker_count, _ => work_queue.worker(Queue, id => {
+    Waiting.remove(id)  // This comes first, since the work may not see a later upload.
+    work(id)
+  }))
 }
 
 // Has the workers compare a run that has just become due.
 pub fn enqueue(id: RunId) {
-  work_queue.add(Queue, id) catch e { Log.line("a comparison is left for the next sweep: {e}") }
+  if not Waiting.add(id) { return }
+  work_queue.add(Queue, id) catch e {
+    Waiting.remove(id)
+    Log.line("a comparison is left for the next sweep: {e}")
+  }
 }
 
 fn compare(id: RunId, floor: Floor) {

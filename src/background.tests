@@ -56,3 +56,14 @@ test "a run's comparison starts soon after each upload, however many others ther
     expect starts.any(start => start.id == upload.id and upload.at <= start.at <= latest)
   }
 }
+
+test "a run that didn't fit in the queue is queued by its next upload"
+    with Queue = work_queue.new(1), Comparisons = Starts {} {
+  enqueue("a")
+  enqueue("b")
+  expect Queue.waiting() == 1
+
+  retry = Burst { pause: 100, run: :b, count: 1 }
+  _ = tasks.race(() => send_bursts([retry]), () => run_workers(compare_slowly))
+  expect Comparisons.all().map(start => start.id) == ["a", "b"]
+}
