@@ -2,8 +2,9 @@
 
 ## Open questions about the spec
 - **When does a run start?** The form has no start time, so a run starts when its first shard is
-  stored. A run whose first shard is very late counts as a later run. If the lab needs its own
-  order, the form needs another field.
+  stored. If two runs overlap and the older one's first shard is stored second, they're compared
+  the wrong way round, and a slowdown looks like a gain. If the lab needs its own order, the form
+  needs another field.
 - **What is a benchmark's "recorded spread"?** The file has only names and timings. So a benchmark
   may be timed several times: its time is its fastest timing, and its spread is its slowest less its
   fastest. The spec doesn't say which run's spread counts, so a slowdown has to exceed both.
@@ -17,6 +18,15 @@
   benchmark counts once for each shard that lists it, so 100 shards that each time the same 501 are
   over the limit. Such a run is stored but gets no verdicts, and nor does the run whose baseline it
   is. The alternative is to skip it as a baseline, which the spec's "most recent" rules out.
+- **Should a file have to end in a line break?** CSV doesn't ask for one, so it needn't. But a file
+  that a dying machine cut off at `sort,12`, from `sort,123456`, is then stored as 12 ns, and the next
+  run is flagged. Requiring one would catch most such files, and refuse some good ones.
+- **Should the admin be able to remove a run?** Nobody can. So a first shard with the wrong class or
+  count, or a shard with the largest attempt number, spoils that run id for good. Any machine's key
+  can do that to any run, and revoking the key doesn't undo it.
+- **Should an admin be removable?** None is. A new `ADMIN_PASSWORD` is ignored once the admin exists,
+  and a new `ADMIN_NAME` adds a second admin beside the first. So someone who has stolen the password
+  and changed it can't be shut out.
 
 ## What must always hold
 1. The result that's kept for a shard is the one from its highest attempt, whatever order the
@@ -38,6 +48,7 @@
 - A results file with only its header is a shard with no benchmarks. An empty file is refused.
 - Only a benchmark's fastest and slowest timings are kept, and not the file. With a single timing
   its spread is 0.
+- Benchmark names are compared byte for byte, so a space before or after one makes it another.
 - If several shards of a run time the same benchmark, all of their timings count.
 - The first complete run of a class has no baseline, so all of its benchmarks are `added`.
 - A new floor applies to comparisons made from then on, including those that were still due at the
