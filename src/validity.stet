@@ -57,7 +57,7 @@ pub spec fn benchmarks_in_first(state: State, id: RunId, count: Int) -> Int {
   benchmarks_in_first(state, id, count - 1) + benchmarks_in_shard(state, id, count)
 }
 
-pub spec fn benchmarks_in_shard(state: State, id: RunId, shard: Int) -> Int {
+spec fn benchmarks_in_shard(state: State, id: RunId, shard: Int) -> Int {
   if 1 <= shard <= max_shards and state.shards.row((id, shard)) is some(stored) {
     stored.results.size
   } else {
