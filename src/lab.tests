@@ -4,9 +4,12 @@ import server/scenarios { Reply, TestClient, anonymous, as_user }
 
 pub const admin_settings: [Str] = ["ADMIN_NAME=admin", "ADMIN_PASSWORD=a long password"]
 
-pub fn log_in() -> TestClient {
-  as_user("admin")
-    .with_login(anonymous().post("/login", "name=admin&password=a+long+password", :form))
+pub fn log_in(name: Str = "admin", password: Str = "a long password") -> TestClient {
+  as_user(name).with_login(try_login(name, password))
+}
+
+pub fn try_login(name: Str, password: Str) -> Reply {
+  anonymous().post("/login", "name={name}&password={password.percent_encode()}", :form)
 }
 
 // Has the admin make a key for "machine" or "dashboard", and returns a client that sends it.

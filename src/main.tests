@@ -9,7 +9,7 @@ import server/scenarios {
   send_sigterm, set_disk_fault, start, wait,
 }
 import server/two_worlds
-import ./lab { Form, holder_of, log_in, new_key, send, send_parts }
+import ./lab { Form, holder_of, log_in, new_key, send, send_parts, try_login }
 import ./model { Sent }
 
 with scenarios
@@ -179,6 +179,40 @@ test "the admin can change their password, and the keys go on working" {
     expect admin.get("/keys/machine").status() == 401
     expect anonymous().post("/login", "name=admin&password=another+long+one", :form).status() == 200
     expect send(machine, Form {}).status() == 200
+  })
+}
+
+fn expect_shut_out(session: TestClient) {
+  expect session.get("/runs").status() == 401 and session.get("/keys/machine").status() == 401
+  for password in ["a long password", "the thief's own"] {
+    reply = try_login("admin", password)
+    expect reply.status() == 401 and reply.text_at("error") == "bad_password"
+  }
+}
+
+test "starting with a new admin shuts out a stolen login for good, and leaves the keys" {
+  with_server(() => {
+    stolen = log_in()
+    created = stolen.post("/keys/machine", `{"label":"rack 7"}`)
+    machine = holder_of(created, "machine")
+    change = `{"password":"a long password","new_password":"the thief's own"}`
+    expect stolen.post("/password", change).status() == 200
+    thief = log_in("admin", "the thief's own")
+
+    start(["ADMIN_NAME=second", "ADMIN_PASSWORD=another long one"])
+    expect_shut_out(thief)
+    expect send(machine, Form {}).status() == 200
+    second = log_in("second", "another long one")
+    expect second.get("/keys/machine").text_at("keys.0.id") == created.text_at("id")
+    expect second.delete("/keys/machine/{created.text_at("id")}").status() == 204
+    expect send(machine, Form {}).status() == 401
+
+    // An empty setting counts as unset.
+    for (name, password) in [("admin", "a long password"), ("third", ""), ("", "")] {
+      start(["ADMIN_NAME={name}", "ADMIN_PASSWORD={password}"])
+      expect second.get("/runs").status() == 200
+      expect_shut_out(thief)
+    }
   })
 }
 
