@@ -24,9 +24,6 @@
 - **Should the admin be able to remove a run?** Nobody can. So a first shard with the wrong class or
   count, or a shard with the largest attempt number, spoils that run id for good. Any machine's key
   can do that to any run, and revoking the key doesn't undo it.
-- **Should an admin be removable?** None is. A new `ADMIN_PASSWORD` is ignored once the admin exists,
-  and a new `ADMIN_NAME` adds a second admin beside the first. So someone who has stolen the password
-  and changed it can't be shut out.
 
 ## What must always hold
 1. The result that's kept for a shard is the one from its highest attempt, whatever order the
@@ -39,6 +36,8 @@
 6. An upload that was acknowledged is never lost, and every complete run gets its verdicts, even
    after a crash, unless it or its baseline is over the limit on benchmarks.
 7. Only the lab's machines can upload, and only its dashboard and its admin can read.
+8. Once an admin is shut out, no password or session of theirs ever works again, and a start never
+   shuts out the last admin.
 
 ## Other rules
 - A run's first stored shard fixes its machine class and count of shards. Run ids are case-sensitive,
@@ -57,4 +56,9 @@
 - An upload whose key is revoked while it's arriving stores nothing. It gets 401, or 504 `unsure` if
   the server cut it off first, which it does within 30 s. Sending it again gets 401.
 - Logging out ends only that session. The admin's other sessions and all keys go on working.
+- If `ADMIN_NAME` names an admin, new or not, a start shuts out every other before it serves a request,
+  and doesn't serve if it can't save that. Their sessions get 401, and their login is answered as a
+  wrong password is. An admin's name ignores case.
+- If `ADMIN_NAME` is unset, names someone who was shut out, or its admin can't be added, nobody is
+  shut out or let back in.
 - Runs are kept for good, including those that never become complete.

@@ -10,3 +10,5 @@ limits src/main.stet
   // Only a machine's upload stores a shard, and only logging in is open to anyone.
   only src/upload may use src/shards.receive
   only src/accounts may use http.Anyone.admit
+  // Only a start shuts an admin out.
+  only src/accounts may use members.allowed_by_app

@@ -1,10 +1,28 @@
-// The admin's account. Nobody signs up, since main adds the admin from its settings.
+// The admin's account. Nobody signs up, since the admin comes from the settings.
 import json { Json }
+import settings
 import server/account { Password }
 import server/http { Anyone, NoLimit, Request, Response, SignedIn }
 import server/members
+import server/rules
 import server/verbs { Verbs }
+import ./access { admin_role }
 import ./state { database }
+
+// Adds the admin that the settings name, and shuts out every other. server/members never adds one
+// name twice, so an admin who has been removed can't come back.
+pub fn set_up_admin() {
+  members.add_admin_from_env("ADMIN_NAME", "ADMIN_PASSWORD", database, role: admin_role)
+  name = settings.text("ADMIN_NAME") else return
+  database.change(rules.no_caller(), (_, tx) => {
+    kept = tx.members.by_name(name) else return
+    tx.allow_when_full()
+    for other in tx.members.list().items.filter(member => member.id != kept.id) {
+      members.remove_account(edit tx, other.id, members.allowed_by_app(), database)
+      tx.log_after_commit("admin {other.id} is shut out")
+    }
+  })
+}
 
 pub fn add_routes(edit router: http.Router<Text>) {
   router.write("POST /logout", log_out)

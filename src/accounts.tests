@@ -1,5 +1,5 @@
 // Who is let in after any series of starts. These run the real server, as src/main.tests does.
-import server/scenarios { TestClient, power_loss, start, wait }
+import server/scenarios { TestClient, power_loss, set_disk_fault, start, wait }
 import ./lab { Form, new_key, send, try_login }
 import ./main
 
@@ -96,6 +96,25 @@ test "whatever fails during a start, the old admin is shut out just if the new o
     simulate(() => start(["ADMIN_NAME=second"]))
 
     is_replaced = try_login("second", "a long password").status() == 200
+    expect first.get("/runs").status() == if is_replaced { 401 } else { 200 }
+  })
+}
+
+test "a server whose disk is full still starts, and keeps its admin" {
+  scenarios.run(main.main, settings: lab.admin_settings, () => {
+    first = lab.log_in()
+    set_disk_fault(:full)
+    start([])
+    expect first.get("/runs").status() == 200
+  })
+}
+
+test "an admin who is added under an odd spelling takes over too" {
+  name = each(" second ", "Zoe\u{308}", "second@example.com", "a b", "n".repeat(1_000))
+  scenarios.run(main.main, settings: lab.admin_settings, () => {
+    first = lab.log_in()
+    start(["ADMIN_NAME={name}"])
+    is_replaced = try_login(name, "a long password").status() == 200
     expect first.get("/runs").status() == if is_replaced { 401 } else { 200 }
   })
 }

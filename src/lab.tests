@@ -9,7 +9,8 @@ pub fn log_in(name: Str = "admin", password: Str = "a long password") -> TestCli
 }
 
 pub fn try_login(name: Str, password: Str) -> Reply {
-  anonymous().post("/login", "name={name}&password={password.percent_encode()}", :form)
+  form = "name={name.percent_encode()}&password={password.percent_encode()}"
+  anonymous().post("/login", form, :form)
 }
 
 // Has the admin make a key for "machine" or "dashboard", and returns a client that sends it.

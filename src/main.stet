@@ -46,7 +46,7 @@ fn main() {
   http_config.validate(host)
   with saved_state.Store = saved_state_disk.open(database),
       background.Queue = work_queue.new(background.queue_capacity) {
-    members.add_admin_from_env("ADMIN_NAME", "ADMIN_PASSWORD", database, role: admin_role)
+    accounts.set_up_admin()
     cores.each(config.core_count(port), _ => {
       http.serve(
         host,
