@@ -32,13 +32,20 @@ pub data Form {
   rows: Text = "sort,100\n",
 }
 
+// Sends the form with a whole file of its rows, whose last needn't be given its line break.
 pub fn send(client: TestClient, form: Form) -> Reply {
+  file = "benchmark,nanoseconds\n{form.rows}"
+  send_file(client, form, "{file.trim_suffix("\n")}\n")
+}
+
+// Sends the form with exactly this file, in place of its rows.
+pub fn send_file(client: TestClient, form: Form, file: Str) -> Reply {
   send_parts(client, [
     :field("run_id", form.run_id),
     :field("machine_class", form.machine_class),
     :field("shard", form.shard),
     :field("shard_count", form.shard_count),
-    :file("results", "results.csv", "text/csv", "benchmark,nanoseconds\n{form.rows}"),
+    :file("results", "results.csv", "text/csv", file),
     :field("attempt", form.attempt),
   ])
 }

@@ -9,7 +9,7 @@ import server/scenarios {
   send_sigterm, set_disk_fault, start, wait,
 }
 import server/two_worlds
-import ./lab { Form, holder_of, log_in, new_key, send, send_parts, try_login }
+import ./lab { Form, holder_of, log_in, new_key, send, send_file, send_parts, try_login }
 import ./model { Sent }
 
 with scenarios
@@ -255,6 +255,29 @@ test "a refused upload leaves nothing behind" {
 
     expect admin.get("/runs").int_at("runs.size") == 0
     expect sender.call_with_bytes("POST", "/shards", whole.body).status() == 200
+  })
+}
+
+fn expect_cut_off(machine: TestClient, form: Form, file: Str) {
+  reply = send_file(machine, form, file)
+  expect reply.status() == 400 and reply.text_at("error") == "bad_request"
+  expect reply.contains("may have been cut off") and reply.contains("must end in a line break")
+}
+
+test "a file that was cut off inside a line is refused, and the whole one is then stored" {
+  with_server(() => {
+    admin = log_in()
+    machine = new_key(admin, "machine")
+    (form, header) = (Form { run_id: "mon" }, "benchmark,nanoseconds")
+    for file in ["{header}\nsort,12", "{header}\nsort,123456\r", "{header}"] {
+      expect_cut_off(machine, form, file)
+      expect admin.get("/runs/mon").status() == 404
+    }
+
+    expect send_file(machine, form, "{header}\nsort,123456\r\n").text_at("outcome") == "stored"
+    expect_cut_off(machine, Form { ..form, attempt: "2" }, "{header}\nsort,12")
+    expect admin.get("/runs/mon/shards/1").body
+      == `{"attempt":1,"results":{"sort":{"time_ns":123456.000,"spread_ns":0.000}}}`
   })
 }
 
