@@ -65,3 +65,45 @@ test "any bytes are read or refused as the caller's mistake" (rest: List<u8>) {
     return
   }
 }
+
+// A name, and how a file writes it.
+table Spelling | benchmark: Str    | cell: Str {
+  plain        | "sort"            | "sort"
+  accented     | "tri é"           | "tri é"
+  quoted       | "map<int, \"a\">" | "\"map<int, \"\"a\"\">\""
+  two_lines    | "a,1\nb"          | "\"a,1\nb\""
+}
+
+table Ending | text: Str {
+  lf         | "\n"
+  crlf       | "\r\n"
+}
+
+type Digits = Int where 0 <= it <= 999_999
+data Line { name: Spelling, time: Digits, ending: Ending }
+
+test "a file that's cut anywhere is refused, unless all that's left is whole rows" (
+  lines: [Line; 4],
+  is_name_last: Bool,
+) {
+  var file: Text = if is_name_last { "nanoseconds,benchmark\r\n" } else { header }
+  var so_far = Results(), at_row_ends = Map.of_pairs([(file.size, Results())])
+  for Line { name, time, ending } in lines {
+    row = if is_name_last { "{time},{name.cell}" } else { "{name.cell},{time}" }
+    file.add("{row}{ending.text}")
+    timing = Nanoseconds.units(time * 1_000)
+    add(edit so_far, name.benchmark, Timings { fastest: timing, slowest: timing })
+    at_row_ends[file.size] = so_far
+  }
+
+  for size in 0..=file.size {
+    left = file.bytes[..size]
+    found = read_in_chunks(left, chunk_size: 7) catch e {
+      expect e.status == 400 and not at_row_ends.has(size)
+      expect left.ends_with("\n") or "{e}".contains("may have been cut off")
+      continue
+    }
+
+    expect at_row_ends.get(size) == found
+  }
+}
