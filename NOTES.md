@@ -18,9 +18,6 @@
   benchmark counts once for each shard that lists it, so 100 shards that each time the same 501 are
   over the limit. Such a run is stored but gets no verdicts, and nor does the run whose baseline it
   is. The alternative is to skip it as a baseline, which the spec's "most recent" rules out.
-- **Should a file have to end in a line break?** CSV doesn't ask for one, so it needn't. But a file
-  that a dying machine cut off at `sort,12`, from `sort,123456`, is then stored as 12 ns, and the next
-  run is flagged. Requiring one would catch most such files, and refuse some good ones.
 - **Should the admin be able to remove a run?** Nobody can. So a first shard with the wrong class or
   count, or a shard with the largest attempt number, spoils that run id for good. Any machine's key
   can do that to any run, and revoking the key doesn't undo it.
@@ -38,6 +35,7 @@
 7. Only the lab's machines can upload, and only its dashboard and its admin can read.
 8. Once an admin is shut out, no password or session of theirs ever works again, and a start never
    shuts out the last admin.
+9. No file that ends inside a line is ever stored.
 
 ## Other rules
 - A run's first stored shard fixes its machine class and count of shards. Run ids are case-sensitive,

@@ -65,6 +65,10 @@ pub fn read_file(source: fn() -> List<u8>? fails error.Error) -> Results {
       fail error.bad_request("a line of the results has over {max_line_bytes} bytes")
     }
 
+    // This comes before the row is read, since a part of a timing looks like a smaller one.
+    is_cut_off = if has_line { not lines.line_with_ending().ends_with("\n") } else { lines.at == 0 }
+    error.check(not is_cut_off, "the results may have been cut off, and must end in a line break")
+
     match if has_line { rows.add_line(lines.line_with_ending()) } else { rows.end() } {
       :row => add_row(edit results, rows.decode<Row>() catch e { fail e.error() })
       :need_input => {}
@@ -74,8 +78,7 @@ pub fn read_file(source: fn() -> List<u8>? fails error.Error) -> Results {
     if not has_line { break }
   }
 
-  // A machine that failed may send an empty file, which mustn't count as a shard with no
-  // benchmarks.
+  // A machine that failed may send a blank file, which mustn't count as a shard with no benchmarks.
   has_header = rows.names.has("benchmark") and rows.names.has("nanoseconds")
   error.check(has_header, "the results need the columns benchmark and nanoseconds")
   results

@@ -11,7 +11,7 @@ fn read_in_chunks(file: [u8], chunk_size: Size = 4_096) -> Results {
 }
 
 test "a benchmark's rows give its fastest and slowest timings, however the file is cut up" {
-  file = "{header}sort,105\n\"map<int, int>\",0.25\r\nsort,100\n\nsort,110"
+  file = "{header}sort,105\n\"map<int, int>\",0.25\r\nsort,100\n\nsort,110\n"
   expect read_in_chunks(file, each(1, 2, 7, 4_096)) == Map.of_pairs([
     ("sort", Timings { fastest: 100, slowest: 110 }),
     ("map<int, int>", Timings { fastest: 0.25, slowest: 0.25 }),
@@ -47,9 +47,9 @@ test "one bad row refuses the file" {
 }
 
 test "a name may have 256 bytes" {
-  expect read_in_chunks("{header}{"n".repeat(256)},1").size == 1
+  expect read_in_chunks("{header}{"n".repeat(256)},1\n").size == 1
   name = "n".repeat(each(257, 10_000))
-  expect read_in_chunks("{header}{name},1") fails error.Error { status: 400, .. }
+  expect read_in_chunks("{header}{name},1\n") fails error.Error { status: 400, .. }
 }
 
 test "a file with too many benchmarks is refused" {
@@ -60,7 +60,7 @@ test "a file with too many benchmarks is refused" {
 }
 
 test "any bytes are read or refused as the caller's mistake" (rest: List<u8>) {
-  _ = read_in_chunks(concat([header, rest])) catch e {
+  _ = read_in_chunks(concat([header, rest, each("", "\n").bytes])) catch e {
     expect e.status == 400
     return
   }
