@@ -586,6 +586,59 @@ test "a run that's over the limit, and the run after it, are compared once a ret
   })
 }
 
+test "a suite that's timed on 100 machines gets its verdicts, with the spread of them all" {
+  set_time_limit(5m)
+  with_server(() => {
+    admin = log_in()
+    machine = new_key(admin, "machine")
+    for (run_id, time) in [("w1", 100), ("w2", 110)] {
+      for shard in 1..=100 {
+        first = if run_id == "w2" and shard == 100 { 125 } else { time }
+        rows = "b1,{first}\n{numbered_rows(2, 502, time)}"
+        _ = send(machine, Form { run_id, shard: "{shard}", shard_count: "100", rows })
+      }
+    }
+
+    wait(1s)
+    reply = admin.get("/runs/w2/verdicts")
+    expect reply.status() == 200 and reply.text_at("comparison.baseline_run_id") == "w1"
+    expect reply.int_at("verdicts.size") == 501 and reply.int_at("comparison.flagged_count") == 500
+    b1 = json.decode<model.Verdict>(reply.json_at("verdicts.0"))
+    expect b1.benchmark == "b1" and b1.verdict == "passed"
+    expect b1.slowdown_ns == 10 and b1.noise_band_ns == 15
+  })
+}
+
+// Returns how many of a run's benchmarks have each verdict.
+fn tally(viewer: TestClient, run_id: Str) -> Map<Text, Int> {
+  reply = viewer.get("/runs/{run_id}/verdicts")
+  expect reply.status() == 200
+  var counts = Map<Text, Int>()
+  for it in json.decode<List<model.Verdict>>(reply.json_at("verdicts")) {
+    counts.increment(it.verdict)
+  }
+
+  counts
+}
+
+test "a run whose shards overlap may have 50,000 different benchmarks" {
+  set_time_limit(5m)
+  with_server(() => {
+    admin = log_in()
+    machine = new_key(admin, "machine")
+    _ = send(machine, Form { shard_count: "2", rows: numbered_rows(1, 30_001, 100) })
+    _ = send(machine, Form {
+      shard: "2",
+      shard_count: "2",
+      rows: numbered_rows(20_001, 50_001, 100),
+    })
+
+    wait(1s)
+    expect admin.get("/runs/r1").text_at("status") == "compared"
+    expect tally(admin, "r1") == Map.of_pairs([("added", 50_000)])
+  })
+}
+
 fn form_of(sent: Sent) -> Form {
   lines = sent.rows.map(row => "{row.benchmark.name},{row.whole}.{row.thousandths.zero_pad(3)}\n")
   Form {
