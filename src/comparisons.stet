@@ -3,10 +3,10 @@
 // A comparison is worked out from a snapshot, outside any change, so uploads may arrive meanwhile.
 // It records the revisions of the runs that it read, and counts only while those are the latest.
 import ./baselines { baseline_of, may_be_baseline, may_succeed, successor_of }
-import ./pooling { results_of, timings_of }
+import ./pooling { has_too_many, results_of, timings_of }
 import ./results { max_benchmarks, Name, Results }
 import ./state { Baseline, Basis, Comparison, Run, RunId, Runs, State }
-import ./validity { benchmarks_in_first, is_valid, starts_are_distinct }
+import ./validity { is_valid, starts_are_distinct }
 import ./verdicts { Floor, Verdicts }
 
 // Whether this is the basis that the spec asks for.
@@ -134,11 +134,6 @@ pub type Draft {
 }
   claim verdicts.agree_with(@verdicts, @floor, @flagged_count)
 
-spec fn lists_too_many(state: State, id: RunId) -> Bool {
-  state.runs.row(id) is some(run)
-    and benchmarks_in_first(state, id, run.shard_count()) > max_benchmarks
-}
-
 // Whether the run is complete, but it or its baseline lists too many benchmarks to be compared. It
 // then stays due, since a retry may make it fit. Refusing an upload for this instead would make
 // what's stored depend on the order in which the retries came.
@@ -147,8 +142,8 @@ pub fn is_over_limit(state: State, id: RunId) -> Bool {
   claim every basis: Basis {
     if is_valid(state) and is_sound(basis, state.runs, id) {
       result
-        == (lists_too_many(state, id)
-          or (basis.baseline is some(used) and lists_too_many(state, used.run_id)))
+        == (has_too_many(state, id)
+          or (basis.baseline is some(used) and has_too_many(state, used.run_id)))
     }
   }
 

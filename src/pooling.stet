@@ -33,6 +33,13 @@ spec fn in_shard(state: State, id: RunId, shard: Int, name: Name) -> Timings? {
   stored.results.get(name)
 }
 
+// Whether the run's stored shards have timings for over 50,000 different benchmarks.
+pub spec fn has_too_many(state: State, id: RunId) -> Bool {
+  any names: Set<Name> {
+    names.size > 50_000 and every name in names { timings_of(state, id, name) is not none }
+  }
+}
+
 // Returns the results of a complete run.
 pub fn results_of(state: State, id: RunId) -> Results {
   claim every name: Name { result.get(name) == timings_of(state, id, name) }
