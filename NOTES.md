@@ -14,10 +14,6 @@
 - **What if one attempt arrives twice with different results?** Neither is the higher, so the first
   stays, and the second is refused. That lets a machine which guesses all of a shard's results
   exactly find out that it's right, by getting `repeated`.
-- **Is 50,000 benchmarks a run enough?** The spec has no limit, but a run is compared in memory. A
-  benchmark counts once for each shard that lists it, so 100 shards that each time the same 501 are
-  over the limit. Such a run is stored but gets no verdicts, and nor does the run whose baseline it
-  is. The alternative is to skip it as a baseline, which the spec's "most recent" rules out.
 - **Should the admin be able to remove a run?** Nobody can. So a first shard with the wrong class or
   count, or a shard with the largest attempt number, spoils that run id for good. Any machine's key
   can do that to any run, and revoking the key doesn't undo it.
@@ -31,7 +27,8 @@
 4. A benchmark is flagged only if it slowed by more than its own spread and the lab's floor.
 5. The dashboard never gets verdicts that a later upload has made out of date.
 6. An upload that was acknowledged is never lost, and every complete run gets its verdicts, even
-   after a crash, unless it or its baseline is over the limit on benchmarks.
+   after a crash, unless it or its baseline has over 50,000 different benchmarks, whatever order the
+   uploads came in.
 7. Only the lab's machines can upload, and only its dashboard and its admin can read.
 8. Once an admin is shut out, no password or session of theirs ever works again, and a start never
    shuts out the last admin.
@@ -47,6 +44,8 @@
   its spread is 0.
 - Benchmark names are compared byte for byte, so a space before or after one makes it another.
 - If several shards of a run time the same benchmark, all of their timings count.
+- Names in a replaced attempt don't count toward the limit. Once a run has been found to be over it,
+  nothing more is done for it until an upload changes it or its baseline.
 - The first complete run of a class has no baseline, so all of its benchmarks are `added`.
 - A new floor applies to comparisons made from then on, including those that were still due at the
   restart and those that a late upload causes. Each comparison shows the floor that it used.

@@ -19,7 +19,6 @@ pub fn set_up_admin() {
     tx.allow_when_full()
     for other in tx.members.list().items.filter(member => member.id != kept.id) {
       members.remove_account(edit tx, other.id, members.allowed_by_app(), database)
-      tx.log_after_commit("admin {other.id} is shut out")
     }
   })
 }

@@ -4,7 +4,7 @@
 // It records the revisions of the runs that it read, and counts only while those are the latest.
 import ./baselines { baseline_of, may_be_baseline, may_succeed, successor_of }
 import ./pooling { has_too_many, results_of, timings_of }
-import ./results { max_benchmarks, Name, Results }
+import ./results { Name, Results }
 import ./state { Baseline, Basis, Comparison, Run, RunId, Runs, State }
 import ./validity { is_valid, starts_are_distinct }
 import ./verdicts { Floor, Verdicts }
@@ -111,16 +111,20 @@ pub fn mark_due(edit state: State, id: RunId, now: Moment) -> List<RunId> {
 }
 
 // Whether these are the verdicts for the shards that are stored for the run and this baseline.
+// There are none just if one of the two has too many benchmarks.
 pub spec fn are_right(
-  judged: Verdicts,
+  judged: Verdicts?,
   state: State,
   id: RunId,
   baseline: Baseline?,
   floor: Floor,
 ) -> Bool {
-  every name: Name {
+  is_over_limit =
+    has_too_many(state, id) or (baseline is some(used) and has_too_many(state, used.run_id))
+  all = judged else return is_over_limit
+  not is_over_limit and every name: Name {
     was = if baseline is some(used) { timings_of(state, used.run_id, name) } else { none }
-    verdicts.is_right(judged.get(name), timings_of(state, id, name), was, floor)
+    verdicts.is_right(all.get(name), timings_of(state, id, name), was, floor)
   }
 }
 
@@ -130,32 +134,13 @@ pub type Draft {
   pub readonly basis: Basis,
   pub readonly floor: Floor,
   pub readonly flagged_count: Int,
-  pub readonly verdicts: Verdicts,
+  pub readonly verdicts: Verdicts?,  // none if the run or its baseline is over the limit
 }
-  claim verdicts.agree_with(@verdicts, @floor, @flagged_count)
+  claim if @verdicts is some(judged) { verdicts.agree_with(judged, @floor, @flagged_count) }
 
-// Whether the run is complete, but it or its baseline lists too many benchmarks to be compared. It
-// then stays due, since a retry may make it fit. Refusing an upload for this instead would make
-// what's stored depend on the order in which the retries came.
-pub fn is_over_limit(state: State, id: RunId) -> Bool {
-  claim if result { state.runs.row(id) is some(run) and run.is_complete() }
-  claim every basis: Basis {
-    if is_valid(state) and is_sound(basis, state.runs, id) {
-      result
-        == (has_too_many(state, id)
-          or (basis.baseline is some(used) and has_too_many(state, used.run_id)))
-    }
-  }
-
-  run = state.runs.get(id) else return false
-  if not run.is_complete() { return false }
-  in_baseline = baseline_of(state.runs, run)?.1.benchmark_count else 0
-  max(run.benchmark_count, in_baseline) > max_benchmarks
-}
-
-// Compares the run with its baseline, or returns none if that isn't due or is over the limit.
+// Compares the run with its baseline, or returns none if that isn't due.
 pub fn draft(state: State, id: RunId, floor: Floor) -> Draft? {
-  claim (result is not none) == (state.due.row(id) is not none and not is_over_limit(state, id))
+  claim (result is not none) == (state.due.row(id) is not none)
   claim if result is some(made) {
     made.run_id == id
       and made.floor == floor
@@ -163,20 +148,29 @@ pub fn draft(state: State, id: RunId, floor: Floor) -> Draft? {
       and are_right(made.verdicts, state, id, made.basis.baseline, floor)
   }
 
-  if not state.due.has(id) or is_over_limit(state, id) { return none }
+  if not state.due.has(id) { return none }
   basis = basis_of(state.runs, id) else panic("a run that's due is complete")
-  baseline = if basis.baseline is some(used) { results_of(state, used.run_id) } else { Results() }
-  judged = verdicts.judge(results_of(state, id), baseline, floor)
-  flagged_count = judged.count((_, verdict) => verdict is :flagged(_))
+  judged = judge_shards(state, id, basis.baseline, floor)
+  flagged_count = judged?.count((_, verdict) => verdict is :flagged(_)) else 0
   Draft { run_id: id, basis, floor, flagged_count, verdicts: judged }
 }
 
+// The limit is applied here, since refusing an upload for it would make what's stored depend on the
+// order in which the retries came.
+fn judge_shards(state: State, id: RunId, baseline: Baseline?, floor: Floor) -> Verdicts? {
+  claim are_right(result, state, id, baseline, floor)
+
+  was = if baseline is some(used) { try results_of(state, used.run_id) } else { Results() }
+  verdicts.judge(try results_of(state, id), was, floor)
+}
+
 pub spec fn is_saved(draft: Draft, state: State) -> Bool {
-  identical(state.verdicts.row(draft.run_id), some(draft.verdicts))
+  identical(state.verdicts.row(draft.run_id), draft.verdicts)
     and state.comparisons.row(draft.run_id) is some(comparison)
     and comparison.basis == draft.basis
     and comparison.floor == draft.floor
     and comparison.flagged_count == draft.flagged_count
+    and comparison.is_over_limit == (draft.verdicts is none)
 }
 
 // Saves the draft, unless an upload has made it out of date. The run then stays due.

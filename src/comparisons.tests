@@ -87,3 +87,33 @@ test "a draft isn't saved if a retry arrives while it's being worked out" {
   save(edit state, overtaken, now)
   expect state.due.has("b") and not state.verdicts.has("b")
 }
+
+// Uploads one of a run's two shards, which lists the benchmarks with these numbers.
+fn upload_range(edit state: State, shard: ShardNumber, attempt: Attempt, from: Int, to: Int) {
+  var timed = Results()
+  for i in from..to { timed["b{i}"] = Timings { fastest: 1, slowest: 1 } }
+  sent = Upload {
+    run_id: "a",
+    machine_class: "arm",
+    shard,
+    shard_count: 2,
+    attempt,
+    results: timed,
+  }
+
+  expect shards.receive(edit state, sent, now) is (:stored, _)
+}
+
+test "the limit on a run's benchmarks counts only the attempts that are kept" {
+  var state = State.empty()
+  upload_range(edit state, 1, 1, 0, 30_000)
+  upload_range(edit state, 2, 1, 30_000, 50_001)
+  compare_all(edit state)
+  expect current(state, "a")?.is_over_limit == true
+  expect not state.due.has("a")  // Otherwise each sweep would read its shards again.
+
+  upload_range(edit state, 1, 2, 0, 29_999)
+  expect current(state, "a") is none
+  compare_all(edit state)
+  expect current(state, "a")?.is_over_limit == false
+}

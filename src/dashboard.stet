@@ -4,7 +4,7 @@ import json { Json }
 import server/http { Request }
 import server/verbs { Verbs }
 import ./access { Viewer }
-import ./comparisons { is_over_limit, is_sound }
+import ./comparisons { is_sound }
 import ./results { max_benchmarks, Name, Nanoseconds, Timings }
 import ./state { database, Comparison, MachineClass, Run, RunId, ShardNumber, State }
 import ./validity { is_valid }
@@ -32,9 +32,17 @@ ComparisonView is Json { writes_null = true }
 spec fn shows_current(view: ComparisonView, state: State, run_id: RunId) -> Bool {
   state.comparisons.row(run_id) is some(saved)
     and is_sound(saved.basis, state.runs, run_id)
+    and not saved.is_over_limit
     and view.baseline_run_id == saved.basis.baseline?.run_id
     and view.floor_percent == saved.floor
     and view.flagged_count == saved.flagged_count
+}
+
+// Whether the run's saved comparison is over the limit, and no upload has made that out of date.
+spec fn is_over_limit(state: State, run_id: RunId) -> Bool {
+  state.comparisons.row(run_id) is some(saved)
+    and is_sound(saved.basis, state.runs, run_id)
+    and saved.is_over_limit
 }
 
 // Whether the run is complete, and the background has nothing left to do for it.
@@ -67,9 +75,9 @@ fn run_view(state: State, run_id: RunId, run: Run) -> RunView {
   claim (result.status is :incomplete) == not run.is_complete()
   claim if result.comparison is some(shown) { shows_current(shown, state, run_id) }
   claim if result.status is :compared { result.comparison is not none }
-  claim if is_valid(state) and is_done(state, run_id) { result.status is :incomplete | :compared }
+  claim if is_valid(state) and is_done(state, run_id) { result.status is not :comparing }
   claim if result.status is :over_limit { is_over_limit(state, run_id) }
-  claim if result.status is :comparing { not is_over_limit(state, run_id) }
+  claim if is_valid(state) and result.status is :comparing { not is_over_limit(state, run_id) }
 
   var missing_shards = List<Int>()
   for shard in 1..=run.shard_count() {
@@ -79,10 +87,8 @@ fn run_view(state: State, run_id: RunId, run: Run) -> RunView {
   comparison = comparisons.current(state, run_id)
   status: Status = if not run.is_complete() {
     :incomplete
-  } else if comparison is not none {
-    :compared
-  } else if is_over_limit(state, run_id) {
-    :over_limit
+  } else if comparison is some(saved) {
+    if saved.is_over_limit { :over_limit } else { :compared }
   } else {
     :comparing
   }
@@ -94,7 +100,7 @@ fn run_view(state: State, run_id: RunId, run: Run) -> RunView {
     shard_count: run.shard_count(),
     missing_shards,
     status,
-    comparison: comparison.map(it => comparison_view(it)),
+    comparison: if status is :compared { comparison.map(it => comparison_view(it)) } else { none },
   }
 }
 
@@ -214,7 +220,7 @@ fn show_verdicts(
 
 // Verdicts that aren't ready get an error, since an empty list would say that nothing has slowed.
 fn verdicts_view(state: State, run_id: RunId, wanted: VerdictsWanted) -> VerdictsView {
-  claim if is_valid(state) and is_done(state, run_id) { succeeds }
+  claim if is_valid(state) and is_done(state, run_id) { fails == is_over_limit(state, run_id) }
   claim if succeeds {
     shows_current(result.comparison, state, run_id)
       and state.verdicts.row(run_id) is some(stored)
@@ -226,15 +232,13 @@ fn verdicts_view(state: State, run_id: RunId, wanted: VerdictsWanted) -> Verdict
     fail error.conflict("some shards are missing", code: "incomplete")
   }
 
-  comparison = comparisons.current(state, run_id) else {
-    if is_over_limit(state, run_id) {
-      fail error.conflict(
-        "the shards of the run or of its baseline list over {max_benchmarks} benchmarks in all",
-        code: "over_limit",
-      )
-    }
-
-    fail error.conflict("the run is being compared", code: "comparing")
+  comparison = comparisons.current(state, run_id)
+    else fail error.conflict("the run is being compared", code: "comparing")
+  if comparison.is_over_limit {
+    fail error.conflict(
+      "the run or its baseline has over {max_benchmarks} different benchmarks",
+      code: "over_limit",
+    )
   }
 
   stored = state.verdicts.get(run_id) else panic("a comparison is saved with its verdicts")

@@ -639,6 +639,45 @@ test "a run whose shards overlap may have 50,000 different benchmarks" {
   })
 }
 
+fn expect_over_limit(viewer: TestClient, run_ids: [Str]) {
+  for run_id in run_ids {
+    run = viewer.get("/runs/{run_id}")
+    expect run.text_at("status") == "over_limit" and not run.contains("flagged_count")
+    reply = viewer.get("/runs/{run_id}/verdicts")
+    expect reply.status() == 409 and reply.text_at("error") == "over_limit"
+  }
+}
+
+test "one different benchmark too many puts a run and the next over the limit, while it's listed" {
+  set_time_limit(5m)
+  with_server(() => {
+    admin = log_in()
+    machine = new_key(admin, "machine")
+    first = Form { run_id: "big", shard_count: "2", rows: numbered_rows(1, 30_001, 100) }
+    second = Form { ..first, shard: "2", rows: numbered_rows(20_001, 50_002, 100) }
+    next = Form { run_id: "next", rows: "b1,110" }
+    last = Form { run_id: "last", rows: "b1,120" }
+    for form in [first, second, next, last] { expect send(machine, form).status() == 200 }
+
+    wait(1s)
+    expect_over_limit(admin, ["big", "next"])
+    expect admin.get("/runs/last").text_at("comparison.baseline_run_id") == "next"
+    expect tally(admin, "last") == Map.of_pairs([("flagged", 1)])
+    start([])
+    expect_over_limit(admin, ["big", "next"])
+
+    _ = send(machine, Form { ..second, attempt: "2", rows: numbered_rows(20_001, 50_001, 100) })
+    wait(1s)
+    expect tally(admin, "big") == Map.of_pairs([("added", 50_000)])
+    expect tally(admin, "next") == Map.of_pairs([("flagged", 1), ("removed", 49_999)])
+
+    // This has as many names as the attempt that it replaces.
+    _ = send(machine, Form { ..second, attempt: "3", rows: numbered_rows(20_002, 50_002, 100) })
+    wait(1s)
+    expect_over_limit(admin, ["big", "next"])
+  })
+}
+
 fn form_of(sent: Sent) -> Form {
   lines = sent.rows.map(row => "{row.benchmark.name},{row.whole}.{row.thousandths.zero_pad(3)}\n")
   Form {

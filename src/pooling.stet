@@ -1,6 +1,6 @@
 // A run's results, which are those of all of its shards. If several timed one benchmark, they all
 // count.
-import ./results { Name, Results, Timings }
+import ./results { max_benchmarks, Name, Results, Timings }
 import ./state { max_shards, RunId, State }
 
 // A benchmark's fastest and slowest timings in a run, or none if no shard timed it.
@@ -35,14 +35,21 @@ spec fn in_shard(state: State, id: RunId, shard: Int, name: Name) -> Timings? {
 
 // Whether the run's stored shards have timings for over 50,000 different benchmarks.
 pub spec fn has_too_many(state: State, id: RunId) -> Bool {
-  any names: Set<Name> {
-    names.size > 50_000 and every name in names { timings_of(state, id, name) is not none }
-  }
+  any names: List<Name> { names.size > 50_000 and are_timed(names, state, id) }
 }
 
-// Returns the results of a complete run.
-pub fn results_of(state: State, id: RunId) -> Results {
-  claim every name: Name { result.get(name) == timings_of(state, id, name) }
+spec fn are_timed(names: [Name], state: State, id: RunId) -> Bool {
+  names.all_distinct(name => name)
+    and every name in names { timings_of(state, id, name) is not none }
+}
+
+// Returns the results of a complete run, or none if it has too many benchmarks. It stops at the
+// first shard that goes over, so it holds at most twice the limit.
+pub fn results_of(state: State, id: RunId) -> Results? {
+  claim (result is none) == has_too_many(state, id)
+  claim if result is some(all) {
+    every name: Name { all.get(name) == timings_of(state, id, name) }
+  }
 
   run = state.runs.get(id) else panic("only a stored run is compared")
   var pooled = Results()
@@ -51,7 +58,32 @@ pub fn results_of(state: State, id: RunId) -> Results {
 
     shard = state.shards.get((id, done + 1)) else panic("a complete run has each of its shards")
     results.add_all(edit pooled, shard.results)
+    if pooled.size > max_benchmarks {
+      proof pooled_names_count(state, id, pooled)
+      return none
+    }
   }
 
+  proof pooled_names_are_all(state, id, pooled)
   pooled
+}
+
+proof fn pooled_names_count(state: State, id: RunId, pooled: Results) {
+  require every name, _ in pooled { timings_of(state, id, name) is not none }
+  claim if pooled.size > 50_000 { has_too_many(state, id) }
+
+  names = pooled.keys()
+  prove are_timed(names, state, id) and names.size == pooled.size
+}
+
+// Any names that all have timings are among the pooled ones, so there can't be more of them.
+proof fn pooled_names_are_all(state: State, id: RunId, pooled: Results) {
+  require every name: Name { pooled.get(name) == timings_of(state, id, name) }
+  claim if has_too_many(state, id) { pooled.size > 50_000 }
+
+  prove every names: List<Name> {
+    if are_timed(names, state, id) { names.size <= pooled.size }
+  } by {
+    pigeonhole(names, name => name, pooled.keys())
+  }
 }

@@ -3,8 +3,8 @@ import csv
 import error
 import streams
 
-// The most benchmarks that a file may list, and that a run's shards may list between them if it's
-// to be compared. A run is compared in memory.
+// The most different benchmarks that a file may list, and that a run may have if it's to be
+// compared. A run is compared in memory.
 pub const max_benchmarks = 50_000
 
 pub type Name = Text where 1 <= it.size <= 256

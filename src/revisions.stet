@@ -1,7 +1,7 @@
 // Why verdicts that were worked out from a snapshot are still right when they're served: a run
 // whose revision is the same has the same shards. None of this runs.
 import ./comparisons { are_right, is_sound }
-import ./pooling { in_first_shards, timings_of }
+import ./pooling { has_too_many, in_first_shards, timings_of }
 import ./results { Name }
 import ./state { Basis, RunId, ShardNumber, State }
 import ./verdicts { Floor, Verdicts }
@@ -38,7 +38,7 @@ pub proof fn current_verdicts_are_right(
   id: RunId,
   basis: Basis,
   floor: Floor,
-  judged: Verdicts,
+  judged: Verdicts?,
 ) {
   require is_sound(basis, snapshot.runs, id), are_right(judged, snapshot, id, basis.baseline, floor)
   require follows(now, snapshot), is_sound(basis, now.runs, id)
@@ -52,6 +52,7 @@ proof fn same_revision_has_same_timings(earlier: State, later: State, id: RunId)
   require follows(later, earlier)
   require earlier.runs.row(id) is some(was) and later.runs.row(id)?.revision == was.revision
   claim every name: Name { timings_of(later, id, name) == timings_of(earlier, id, name) }
+  claim has_too_many(later, id) == has_too_many(earlier, id)
 
   if earlier.runs.row(id) is some(was) {
     same_shards_pool_alike(earlier, later, id, was.shard_count())

@@ -2,7 +2,7 @@
 import ./comparisons
 import ./results { Results }
 import ./state { Attempt, MachineClass, Run, RunId, Shard, ShardNumber, State }
-import ./validity { benchmarks_are_counted, is_valid }
+import ./validity { is_valid }
 
 pub data Upload {
   run_id: RunId,
@@ -83,8 +83,6 @@ pub fn receive(edit state: State, upload: Upload, now: Moment) -> (Outcome, List
 
 // Stores a shard if its attempt is the highest so far, and starts its run if it's the first.
 fn accept(edit state: State, upload: Upload, now: Moment) -> Outcome {
-  claim if is_valid(old state) { benchmarks_are_counted(state) }
-
   known_run = state.runs.get(upload.run_id)
   var run = known_run else new_run(upload, state.runs_started + 1, now)
   if run.machine_class != upload.machine_class { fail Refusal.other_machine_class }
@@ -96,18 +94,14 @@ fn accept(edit state: State, upload: Upload, now: Moment) -> Outcome {
       if earlier.results != upload.results { fail Refusal.other_results }
       return :repeated
     }
-
-    run.benchmark_count -= earlier.results.size
   }
 
   if known_run is none { state.runs_started += 1 }
-  run.benchmark_count += upload.results.size
   run.has_arrived[upload.shard - 1] = true
   run.revision += 1
   state.runs.put(upload.run_id, run)
   shard = Shard { attempt: upload.attempt, results: upload.results }
   state.shards.put((upload.run_id, upload.shard), shard)
-  proof validity.storing_a_shard_moves_one_count(old state, state, upload.run_id, upload.shard)
   :stored
 }
 

@@ -20,16 +20,6 @@ test "the highest attempt is kept, whatever the order" (attempts: List<SmallAtte
   expect kept?.results.size == attempts.max()
 }
 
-test "the limit on a run's benchmarks counts only the attempts that are kept" {
-  var state = State.empty()
-  now = Moment.epoch()
-  expect accept(edit state, upload_of(1, 1, 30_000), now) is :stored
-  expect accept(edit state, upload_of(2, 1, 20_001), now) is :stored
-  expect comparisons.is_over_limit(state, "r1")
-  expect accept(edit state, upload_of(1, 2, 29_999), now) is :stored
-  expect not comparisons.is_over_limit(state, "r1")
-}
-
 test "retries that move benchmarks between shards are kept, whichever comes first" {
   var state = State.empty()
   first_attempts = [upload_of(1, 1, 30_000), upload_of(2, 1, 20_000)]

@@ -31,10 +31,11 @@ pub data Run {
   // The run's place in the order that runs started. Times could tie, or go back with the clock.
   start_order: Int,
   started_at: Moment,
-  has_arrived: List<Bool>,   // for each shard, with shard 1 first
-  benchmark_count: Int = 0,  // the sum over its shards
-  revision: Int = 0,         // goes up whenever one of its shards is stored
+  has_arrived: List<Bool>,  // for each shard, with shard 1 first
+  revision: Int = 0,        // goes up whenever one of its shards is stored
 } where has_arrived.size <= max_shards
+
+pub Run is store.Row { removed = ["benchmark_count"] }
 
 pub fn Run.shard_count(self) -> Int { @has_arrived.size }
 
@@ -70,7 +71,14 @@ pub data Shard { attempt: Attempt, results: Results }
 pub data Basis { revision: Int, baseline: Baseline? }
 pub data Baseline { run_id: RunId, revision: Int }
 
-pub data Comparison { basis: Basis, floor: Floor, flagged_count: Int, compared_at: Moment }
+pub data Comparison {
+  basis: Basis,
+  floor: Floor,
+  flagged_count: Int,
+  compared_at: Moment,
+  // The run or its baseline turned out to have too many benchmarks, so there are no verdicts.
+  is_over_limit: Bool = false,
+}
 
 // The tables that have a part for each benchmark are on disk.
 pub type State {
@@ -92,12 +100,17 @@ pub fn State.put_comparison(edit self, draft: Draft, now: Moment) {
   claim is_saved(draft, self)
 
   @due.remove(draft.run_id)
-  @verdicts.put(draft.run_id, draft.verdicts)
+  match draft.verdicts {
+    some(judged) => @verdicts.put(draft.run_id, judged)
+    none => @verdicts.remove(draft.run_id)
+  }
+
   @comparisons.put(draft.run_id, Comparison {
     basis: draft.basis,
     floor: draft.floor,
     flagged_count: draft.flagged_count,
     compared_at: now,
+    is_over_limit: draft.verdicts is none,
   })
 }
 

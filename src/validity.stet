@@ -1,14 +1,13 @@
 // What's true of the whole of the stored data. A new server starts out valid, and `State.rules` has
 // every route and job prove that it stays so. None of this runs.
 import ./comparisons { is_sound }
-import ./state { max_shards, RunId, Runs, ShardNumber, State }
+import ./state { RunId, Runs, ShardNumber, State }
 import ./verdicts
 
 pub spec fn is_valid(state: State) -> Bool {
   starts_are_distinct(state.runs)
     and starts_are_counted(state)
     and shards_match_runs(state)
-    and benchmarks_are_counted(state)
     and only_complete_runs_are_due(state)
     and complete_runs_are_compared_or_due(state)
     and verdicts_match_comparisons(state)
@@ -43,48 +42,6 @@ spec fn shards_match_runs(state: State) -> Bool {
   }
 }
 
-pub spec fn benchmarks_are_counted(state: State) -> Bool {
-  every id: RunId {
-    if state.runs.row(id) is some(run) {
-      run.benchmark_count == benchmarks_in_first(state, id, run.shard_count())
-    }
-  }
-}
-
-// How many benchmarks the run's shards from 1 to `count` list between them.
-pub spec fn benchmarks_in_first(state: State, id: RunId, count: Int) -> Int {
-  if count <= 0 { return 0 }
-  benchmarks_in_first(state, id, count - 1) + benchmarks_in_shard(state, id, count)
-}
-
-spec fn benchmarks_in_shard(state: State, id: RunId, shard: Int) -> Int {
-  if 1 <= shard <= max_shards and state.shards.row((id, shard)) is some(stored) {
-    stored.results.size
-  } else {
-    0
-  }
-}
-
-pub proof fn storing_a_shard_moves_one_count(
-  before: State,
-  after: State,
-  id: RunId,
-  shard: ShardNumber,
-) {
-  require after.shards.differs_only_at(before.shards, (id, shard))
-  claim every other_id: RunId {
-    every count in 0..=max_shards {
-      benchmarks_in_first(after, other_id, count)
-        == benchmarks_in_first(before, other_id, count)
-          + if other_id == id and shard <= count {
-            benchmarks_in_shard(after, id, shard) - benchmarks_in_shard(before, id, shard)
-          } else {
-            0
-          }
-    }
-  }
-}
-
 spec fn only_complete_runs_are_due(state: State) -> Bool {
   every id: RunId {
     if state.due.row(id) is not none { state.runs.row(id) is some(run) and run.is_complete() }
@@ -102,7 +59,7 @@ spec fn complete_runs_are_compared_or_due(state: State) -> Bool {
 
 spec fn verdicts_match_comparisons(state: State) -> Bool {
   every id: RunId {
-    if state.comparisons.row(id) is some(comparison) {
+    if state.comparisons.row(id) is some(comparison) and not comparison.is_over_limit {
       state.verdicts.row(id) is some(saved)
         and verdicts.agree_with(saved, comparison.floor, comparison.flagged_count)
     } else {
