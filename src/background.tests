@@ -67,3 +67,21 @@ test "a run that didn't fit in the queue is queued by its next upload"
   _ = tasks.race(() => send_bursts([retry]), () => run_workers(compare_slowly))
   expect Comparisons.all().map(start => start.id) == ["a", "b"]
 }
+
+test "a long comparison doesn't take the other worker too when the sweep finds it still due"
+    with Comparisons = Starts {} {
+  _ = tasks.race(
+    () => tasks.all(
+      () => send_bursts([Burst { pause: 0, run: :a, count: 1 }]),
+      () => {
+        _ = tasks.sleep(100ms)
+        work_queue.call(Queue, "a")  // This is what the sweep does.
+      },
+      () => send_bursts([Burst { pause: 200, run: :b, count: 1 }]),
+    ),
+    () => run_workers(compare_slowly),
+  )
+
+  starts = Comparisons.all()
+  expect starts.any(start => start.id == "b" and start.at < starts[0].at + comparison_time)
+}
