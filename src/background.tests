@@ -85,3 +85,11 @@ test "a long comparison doesn't take the other worker too when the sweep finds i
   starts = Comparisons.all()
   expect starts.any(start => start.id == "b" and start.at < starts[0].at + comparison_time)
 }
+
+test "no run has two workers at once" (bursts: List<Burst>) with Comparisons = Starts {} {
+  _ = tasks.race(() => send_bursts(bursts), () => run_workers(compare_slowly))
+  starts = Comparisons.all()
+  for i, start in starts {
+    expect starts[..i].all(other => other.id != start.id or other.at + comparison_time <= start.at)
+  }
+}
