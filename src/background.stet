@@ -26,6 +26,30 @@ fn WaitingRuns.add(edit self, id: RunId) -> Bool { @ids.add(id) }
 
 fn WaitingRuns.remove(edit self, id: RunId) { _ = @ids.swap_remove(id) }
 
+// The runs that a worker is comparing. A large one can take a minute, and mustn't take the other
+// worker too, so if it's asked for meanwhile, it's queued again when its turn ends.
+locked port Running = RunningRuns { start, stop }
+default Running = RunningRuns {}
+
+type RunningRuns { is_wanted_again: Map<RunId, Bool> = Map() }
+
+// The cleanup runs however the work ends, even in a panic.
+unique type Turn { id: RunId } cleanup end_turn(id)
+
+// Returns none if another worker has the run.
+fn RunningRuns.start(edit self, id: RunId) -> Turn? {
+  is_taken = @is_wanted_again.has(id)
+  @is_wanted_again[id] = is_taken
+  if is_taken { none } else { Turn { id } }
+}
+
+// Returns whether the run was asked for during its turn.
+fn RunningRuns.stop(edit self, id: RunId) -> Bool { @is_wanted_again.swap_remove(id) == true }
+
+fn end_turn(id: RunId) {
+  if Running.stop(id) { enqueue(id) }
+}
+
 pub const queue_capacity = 10_000
 const worker_count = 2
 const sweep_interval = 30s
@@ -38,6 +62,7 @@ pub fn add_tasks(edit router: http.Router<Text>, floor: Floor) {
 fn run_workers(work: concurrent fn(RunId) fails error.Error) {
   tasks.each_index(worker_count, _ => work_queue.worker(Queue, id => {
     Waiting.remove(id)  // This comes first, since the work may not see a later upload.
+    _turn = Running.start(id) else return
     work(id)
   }))
 }

@@ -1,3 +1,5 @@
+import sim
+
 with Queue = work_queue.new(queue_capacity)
 
 test "one run's retries don't fill the queue ahead of another run" {
@@ -92,4 +94,24 @@ test "no run has two workers at once" (bursts: List<Burst>) with Comparisons = S
   for i, start in starts {
     expect starts[..i].all(other => other.id != start.id or other.at + comparison_time <= start.at)
   }
+}
+
+test "a run whose comparison failed or panicked can be compared again"
+    with Comparisons = Starts {} {
+  sim.allow_panics(2)
+  panics = each(false, true)
+  bursts = [
+    Burst { pause: 0, run: :a, count: 1 },
+    Burst { pause: each(100, 1_500), run: :a, count: 1 },
+  ]
+  _ = tasks.race(
+    () => send_bursts(bursts),
+    () => run_workers(id => {
+      compare_slowly(id)
+      if panics { panic("the comparison broke") }
+      fail error.new(503, "the disk is slow")
+    }),
+  )
+
+  expect Comparisons.all().size == 2
 }
