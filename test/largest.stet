@@ -66,7 +66,7 @@ fn get<T: Json + Owned>(admin: web.Client, path: Url) -> T {
 }
 
 fn flagged_count(admin: web.Client, run_id: Str) -> Int {
-  for _ in 0..600 {
+  for _ in 0..3_000 {
     if get<Run>(admin, "/runs/{run_id}").comparison is some(done) { return done.flagged_count }
     _ = tasks.sleep(100ms)
   }
@@ -106,6 +106,15 @@ fn main() {
   if get<Verdicts>(admin, "/runs/split/verdicts").verdicts.size != 2 * max_benchmarks {
     panic("some verdicts are missing")
   }
+
+  // Each of these shards lists the most benchmarks. slow/largest.sh has the most shards do so.
+  count = settings.int("FULL_SHARDS", 1, max_shards) else 10
+  for (run_id, time) in [("full", 100), ("slower", 200)] {
+    file = header + rows(0, max_benchmarks, time)
+    for shard in 1..=count { upload(machine, run_id, shard, count, 1, file) }
+  }
+
+  if flagged_count(admin, "slower") != max_benchmarks { panic("every benchmark slowed") }
 
   // On Windows, :term is a kill.
   stopped = exec.stop(server, :term, 10s)
