@@ -1,22 +1,7 @@
 # Notes
 
 ## Open questions about the spec
-- **When does a run start?** The form has no start time, so a run starts when its first shard is
-  stored. If two runs overlap and the older one's first shard is stored second, they're compared
-  the wrong way round, and a slowdown looks like a gain. If the lab needs its own order, the form
-  needs another field.
-- **What is a benchmark's "recorded spread"?** The file has only names and timings. So a benchmark
-  may be timed several times: its time is its fastest timing, and its spread is its slowest less its
-  fastest. The spec doesn't say which run's spread counts, so a slowdown has to exceed both.
-- **What is the lab's floor?** It's a setting, in percent of the baseline's time, and 2 by default.
-- **May a verdict change?** Yes. A retry may come after its run was compared, and an earlier run may
-  become complete after a later one. The runs that this affects are compared again.
-- **What if one attempt arrives twice with different results?** Neither is the higher, so the first
-  stays, and the second is refused. That lets a machine which guesses all of a shard's results
-  exactly find out that it's right, by getting `repeated`.
-- **Should the admin be able to remove a run?** Nobody can. So a first shard with the wrong class or
-  count, or a shard with the largest attempt number, spoils that run id for good. Any machine's key
-  can do that to any run, and revoking the key doesn't undo it.
+None.
 
 ## What must always hold
 1. The result that's kept for a shard is the one from its highest attempt, whatever order the
@@ -35,6 +20,15 @@
 9. No file that ends inside a line is ever stored.
 
 ## Other rules
+- A run starts when its first shard is stored, so runs that overlap can swap.
+- A benchmark's time is its fastest timing, and its spread is its slowest less its fastest. A slowdown
+  has to exceed its spread in both runs.
+- The lab's floor is a setting, in percent of the baseline's time, and 2 by default.
+- A verdict may change. A retry may come after its run was compared, and an earlier run may become
+  complete after a later one. The runs that this affects are compared again.
+- If one attempt arrives twice with different results, the first stays and the second is refused. So
+  a machine may confirm an exact guess at a shard's results, by getting `repeated`.
+- A run that's over the limit is never skipped as a baseline, so the run after it is `over_limit` too.
 - A run's first stored shard fixes its machine class and count of shards. Run ids are case-sensitive,
   and one id can't be used on two classes.
 - An upload that's refused changes nothing, and doesn't count as an attempt that was seen. One bad
@@ -58,4 +52,5 @@
   wrong password is. An admin's name ignores case.
 - If `ADMIN_NAME` is unset, names someone who was shut out, or its admin can't be added, nobody is
   shut out or let back in.
-- Runs are kept for good, including those that never become complete.
+- No run can be removed, even one that never becomes complete. A run that's spoiled, as by a first
+  shard with the wrong class or count, or by the largest attempt number, is sent again under a new id.
