@@ -27,8 +27,8 @@ fn WaitingRuns.add(edit self, id: RunId) -> Bool { @ids.add(id) }
 fn WaitingRuns.remove(edit self, id: RunId) { _ = @ids.swap_remove(id) }
 
 // The runs that a worker is comparing. A large one can take a minute, and mustn't take the other
-// worker too, so if it's asked for meanwhile, it's queued again when its turn ends.
-locked port Running = RunningRuns { start, stop }
+// worker too. So if it reaches the front of the queue meanwhile, the same worker does it again.
+locked port Running = RunningRuns { start, repeats, stop }
 default Running = RunningRuns {}
 
 type RunningRuns { is_wanted_again: Map<RunId, Bool> = Map() }
@@ -43,11 +43,20 @@ fn RunningRuns.start(edit self, id: RunId) -> Turn? {
   if is_taken { none } else { Turn { id } }
 }
 
-// Returns whether the run was asked for during its turn.
+// Returns whether the run is wanted again, and leaves that to the caller.
+fn RunningRuns.repeats(edit self, id: RunId) -> Bool {
+  is_wanted = @is_wanted_again.get(id) == true
+  @is_wanted_again[id] = false
+  is_wanted
+}
+
+// Returns whether the run is still wanted, as it may be if its work failed.
 fn RunningRuns.stop(edit self, id: RunId) -> Bool { @is_wanted_again.swap_remove(id) == true }
 
 fn end_turn(id: RunId) {
-  if Running.stop(id) { enqueue(id) }
+  if not Running.stop(id) { return }
+  Waiting.remove(id)
+  enqueue(id)
 }
 
 pub const queue_capacity = 10_000
@@ -61,9 +70,12 @@ pub fn add_tasks(edit router: http.Router<Text>, floor: Floor) {
 
 fn run_workers(work: concurrent fn(RunId) fails error.Error) {
   tasks.each_index(worker_count, _ => work_queue.worker(Queue, id => {
-    Waiting.remove(id)  // This comes first, since the work may not see a later upload.
     _turn = Running.start(id) else return
-    work(id)
+    loop {
+      Waiting.remove(id)  // This comes first, since the work may not see a later upload.
+      work(id)
+      if not Running.repeats(id) { break }
+    }
   }))
 }
 

@@ -48,15 +48,32 @@ fn send_bursts(bursts: [Burst]) -> List<Event> {
 
 // The two workers have at most their own comparisons and those of the three other runs to do first.
 // One that began before the upload doesn't count, since it didn't see it.
-test "a run's comparison starts soon after each upload, however many others there are" (
-  bursts: List<Burst>,
-) with Comparisons = Starts {} {
+fn expect_prompt_starts(bursts: [Burst]) {
   (uploads, _) = tasks.race(() => send_bursts(bursts), () => run_workers(compare_slowly))
   starts = Comparisons.all()
   for upload in uploads {
     latest = upload.at + comparison_time * 2
     expect starts.any(start => start.id == upload.id and upload.at <= start.at <= latest)
   }
+}
+
+test "a run's comparison starts soon after each upload, however many others there are" (
+  bursts: List<Burst>,
+) with Comparisons = Starts {} {
+  expect_prompt_starts(bursts)
+}
+
+test "a run that's retried while it's being compared keeps its place" with Comparisons = Starts {} {
+  retries: List<(Pause, Run)> = [
+    (0, :a),
+    (322, :a),
+    (2, :d),
+    (128, :d),
+    (127, :b),
+    (421, :b),
+    (0, :c),
+  ]
+  expect_prompt_starts(retries.map(((pause, run)) => Burst { pause, run, count: 1 }))
 }
 
 test "a run that didn't fit in the queue is queued by its next upload"
