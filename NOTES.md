@@ -18,6 +18,13 @@ None.
 8. Once an admin is shut out, no password or session of theirs ever works again, and a start never
    shuts out the last admin.
 9. No file that ends inside a line is ever stored.
+10. The list of open regressions that's shown is always the one that the stored shards, acceptances
+    and floor give now, even after a crash.
+11. An acceptance never excuses more than the admin saw: a benchmark that's slower than the accepted
+    time by more than the band is open again.
+12. Only the admin accepts a regression or undoes that. No acknowledged acceptance or undoing is
+    lost, and neither changes a verdict.
+13. A new latest run costs no more as its class's history grows.
 
 ## Other rules
 - A run starts when its first shard is stored, so runs that overlap can swap.
@@ -39,7 +46,7 @@ None.
 - Benchmark names are compared byte for byte, so a space before or after one makes it another.
 - If several shards of a run time the same benchmark, all of their timings count.
 - Names in a replaced attempt don't count toward the limit. Once a run has been found to be over it,
-  nothing more is done for it until an upload changes it or its baseline.
+  it isn't compared again until an upload changes it or its baseline.
 - The first complete run of a class has no baseline, so all of its benchmarks are `added`.
 - A new floor applies to comparisons made from then on, including those that were still due at the
   restart and those that a late upload causes. Each comparison shows the floor that it used.
@@ -54,3 +61,20 @@ None.
   shut out or let back in.
 - No run can be removed, even one that never becomes complete. A run that's spoiled, as by a first
   shard with the wrong class or count, or by the largest attempt number, is sent again under a new id.
+- A class's list of regressions comes from its complete runs in order of start, without any that
+  itself has over 50,000 names. A run that's `over_limit` only because of its baseline counts.
+- A benchmark's reference begins as its time in the first run that has it. The floor is the one set
+  now, in percent of the reference, and the band is the larger of that and the spread in the run at
+  hand. The reference's own spread doesn't count.
+- A benchmark opens if it's slower than its reference by more than the band, and closes if it's at
+  most the floor above it. Between the two it stays as it was.
+- After three runs in a row that are each faster than the reference by more than the band, the slowest
+  of their times, or the earliest on a tie, is the reference, and the count restarts.
+- A run that lacks a benchmark changes nothing for it, and doesn't break a row. So one that's open
+  and is never timed again stays on the list until it's accepted.
+- An acceptance takes effect just before the run that it names is judged: the benchmark closes, its
+  count restarts, and the accepted time is its reference. That stands whatever a retry does to that
+  run or to earlier ones. Of two acceptances of a benchmark at one run, the later wins.
+- A class with no run that counts has no list, so accepting gets 409 `not_open`. Listing its
+  acceptances works, even if the class is unknown.
+- An acceptance's id only works under its own class. An undone one is no longer listed.
