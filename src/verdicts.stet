@@ -1,5 +1,5 @@
 // Deciding which benchmarks slowed beyond their noise band.
-import ./results { Name, Nanoseconds, Results, Timings }
+import ./results { Name, Nanoseconds, Results, Timing, Timings }
 
 pub type Percent = Decimal(2)
 
@@ -60,11 +60,14 @@ pub spec fn agree_with(verdicts: Verdicts, floor: Floor, flagged_count: Int) -> 
   }
 }
 
+// A slowdown is a whole number of units, so it exceeds the floor just when it exceeds the floor
+// rounded down.
+pub fn floor_of(time: Timing, floor: Floor) -> Nanoseconds {
+  Nanoseconds.units(Int(i128(time.units) * i128(floor.units) / 10_000))
+}
+
 fn noise_band(now: Timings, baseline: Timings, floor: Floor) -> Nanoseconds {
-  // A slowdown is a whole number of units, so it exceeds the floor just when it exceeds the floor
-  // rounded down.
-  floor_units = i128(baseline.fastest.units) * i128(floor.units) / 10_000
-  max(max(now.spread(), baseline.spread()), Nanoseconds.units(Int(floor_units)))
+  max(max(now.spread(), baseline.spread()), floor_of(baseline.fastest, floor))
 }
 
 fn verdict_on(now: Timings, baseline: Timings, floor: Floor) -> Verdict {

@@ -1,5 +1,3 @@
-import ./results { Timing }
-
 fn between(fastest: Timing, slowest: Timing) -> Timings { Timings { fastest, slowest } }
 
 fn exactly(time: Timing) -> Timings { between(time, time) }
