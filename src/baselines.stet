@@ -51,6 +51,27 @@ pub spec fn may_succeed(later: Run, run: Run) -> Bool {
     and later.is_complete()
 }
 
+// Returns the class's first complete run whose `start_order` is above this one.
+pub fn next_complete(runs: Runs, class: MachineClass, after: Int) -> (RunId, Run)? {
+  claim if result is some((id, next)) {
+    runs.row(id) == some(next) and is_complete_after(next, class, after)
+  }
+
+  claim every id: RunId {
+    if runs.row(id) is some(other) and is_complete_after(other, class, after) {
+      result is some((_, next)) and next.start_order <= other.start_order
+    }
+  }
+
+  id = try first_complete_after(runs, (class, after))
+  found = runs.get(id) else panic("an index lists only stored runs")
+  if found.machine_class == class { (id, found) } else { none }
+}
+
+pub spec fn is_complete_after(run: Run, class: MachineClass, after: Int) -> Bool {
+  run.machine_class == class and run.start_order > after and run.is_complete()
+}
+
 // A run's key in the index of complete runs. The two walks below don't narrow that index to one
 // class, since the prover then loses track of its order.
 type Place = (MachineClass, Int)

@@ -1,5 +1,6 @@
 // What an upload does to the stored runs.
 import ./comparisons
+import ./regressions
 import ./results { Results }
 import ./state { Attempt, MachineClass, Run, RunId, Shard, ShardNumber, State }
 import ./validity { is_valid }
@@ -78,6 +79,7 @@ pub fn receive(edit state: State, upload: Upload, now: Moment) -> (Outcome, List
 
   outcome = accept(edit state, upload, now)
   if outcome is not :stored { return (outcome, []) }
+  regressions.note_upload(edit state, upload.run_id)
   (outcome, comparisons.mark_due(edit state, upload.run_id, now))
 }
 

@@ -3,8 +3,9 @@ import server/saved_state { Tx }
 import server/store
 import ./baselines { successor_of }
 import ./comparisons { basis_of, Draft, is_accounted_for, is_saved }
-import ./results { Results }
+import ./results { Name, Results }
 import ./revisions { follows }
+import ./tracks { Track }
 import ./validity { is_valid }
 import ./verdicts { Floor, Verdicts }
 
@@ -80,6 +81,22 @@ pub data Comparison {
   is_over_limit: Bool = false,
 }
 
+// How far a class's tracks have been worked out. Without this, they have to start over.
+pub data Progress {
+  floor: Floor,
+  through: Int = 0,  // Every track has been through the complete runs up to this `start_order`.
+  reach: Int = 0,  // Tracks are saved in batches, so some may have got as far as this.
+  latest_run_id: RunId? = none,  // the last run up to `through` that isn't over the limit
+}
+
+pub data TrackIndexes { open: store.Index<MachineClass> }
+
+pub TrackIndexes is store.Indexes<(MachineClass, Name), Track> {
+  fn add_keys(edit self, id: (MachineClass, Name), track: Track) {
+    if track.open_since is not none { @open.add(id.0) }
+  }
+}
+
 // The tables that have a part for each benchmark are on disk.
 pub type State {
   pub runs: Runs = store.Table(),
@@ -88,6 +105,8 @@ pub type State {
   pub readonly verdicts: store.Table<RunId, Verdicts, store.OnDisk> = store.Table(),
   pub due: store.Table<RunId, Moment> = store.Table(),  // the runs to compare, and since when
   pub runs_started: Int = 0,
+  pub progress: store.Table<MachineClass, Progress> = store.Table(),
+  pub tracks: store.Table<(MachineClass, Name), Track, store.OnDisk, TrackIndexes> = store.Table(),
 }
 
 pub State is store.Tables
@@ -123,7 +142,7 @@ pub State is saved_state.Stored {
   // saved.
   fn rules(before: State, after: State, edit tx: Tx) {
     // A new table won't compile until it's listed here.
-    State { runs, shards, comparisons, verdicts: _, due, runs_started } = after
+    State { runs, shards, comparisons, verdicts: _, due, runs_started, progress, tracks: _ } = after
 
     attempts_rise = shards.all_changes(before.shards, (_, old_shard, new_shard) => {
       was = old_shard else return true
@@ -224,6 +243,19 @@ pub State is saved_state.Stored {
       })
 
     tx.guard_rule("each complete run is compared or due, and no other is due", none_is_forgotten)
+
+    tracked_runs_are_fixed = runs.all_changes(before.runs, (_, _, new_run) => {
+      run = new_run else return true
+      done = progress.get(run.machine_class) else return true
+      not run.is_complete() or done.reach < run.start_order
+    })
+
+    kept_tracks = tx.keeps_rule(
+      "a class's tracks start over if a run that they've reached changes",
+      tracked_runs_are_fixed,
+    )
+
+    proved require kept_tracks
 
     // `is_valid` also has the rule for `verdicts`, whose rows are too large to read again here.
     // The tests that break a rule on purpose skip this.

@@ -183,3 +183,22 @@ test "each complete run is compared or due, and no other is due" {
   expect retrying_a(["a", "c"]) is none
   expect retrying_a(["a"]) == rule and retrying_a(["c"]) == rule
 }
+
+// Stores a retry of run "a", whose class's tracks have got this far.
+fn retrying_tracked_a(reach: Int, starts_over: Bool) -> Text? {
+  refusal_after(
+    state => state.progress.put("arm", Progress { floor: 2, reach }),
+    state => {
+      state.shards.put(("a", 1), shard_of(attempt: 3))
+      expect state.runs.update("a", run => { run.revision += 1 })
+      if starts_over { state.progress.remove("arm") }
+    },
+  )
+}
+
+test "a class's tracks start over if a run that they've reached changes" {
+  rule = "a class's tracks start over if a run that they've reached changes"
+  expect retrying_tracked_a(reach: 0, starts_over: false) is none
+  expect retrying_tracked_a(reach: 1, starts_over: true) is none
+  expect retrying_tracked_a(reach: 1, starts_over: false) == rule
+}

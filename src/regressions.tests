@@ -1,0 +1,122 @@
+import ./results { Results, Timing, Timings }
+import ./shards { Upload }
+import ./state { Attempt, ShardNumber }
+import ./tracks { Mark }
+
+// Uploads a shard in which each of the benchmarks "a", "b" and "c" took this long.
+fn upload(
+  edit state: State,
+  run_id: RunId,
+  time: Timing,
+  attempt: Attempt = 1,
+  shard: ShardNumber = 1,
+  shard_count: ShardNumber = 1,
+) {
+  var timed = Results()
+  for name in ["a", "b", "c"] { timed[name] = Timings { fastest: time, slowest: time } }
+  sent = Upload { run_id, machine_class: "arm", shard, shard_count, attempt, results: timed }
+  expect shards.receive(edit state, sent, Moment.epoch()) is (:stored, _)
+}
+
+const small = Portions { batch: 2 }
+
+// Does what the background would, and returns the ids of the runs that it read.
+fn catch_up(edit state: State, floor: Floor = 2) -> List<RunId> {
+  var read_ids = List<RunId>()
+  while is_behind(state, "arm", floor) {
+    if progress_at(state, "arm", floor) is none {
+      clear(edit state, "arm", floor, small)
+    } else {
+      made = draft(state, "arm", small)
+      for (id, _) in made.revisions { read_ids.push(id) }
+      for batch in 0..made.batch_count() { expect save(edit state, made, batch) }
+    }
+  }
+
+  read_ids
+}
+
+// Returns the track that all three benchmarks have.
+fn track_of_each(state: State) -> Track {
+  all = state.tracks.all().values()
+  expect all.size == 3 and all.all(track => track == all[0])
+  all[0]
+}
+
+fn after_first_run() -> State {
+  var state = State.empty()
+  upload(edit state, "r1", 100)
+  _ = catch_up(edit state)
+  state
+}
+
+test "a new latest run is the only one that's read, even if its shards were retried" {
+  var state = after_first_run()
+  upload(edit state, "r2", 200, shard_count: 2)
+  upload(edit state, "r2", 130, attempt: 2, shard_count: 2)
+  expect not is_behind(state, "arm", floor: 2)
+
+  upload(edit state, "r2", 130, shard: 2, shard_count: 2)
+  expect catch_up(edit state) == ["r2"] and track_of_each(state).open_since == 2
+}
+
+test "an earlier run changes nothing until it's complete" {
+  var state = after_first_run()
+  upload(edit state, "r2", 130, shard_count: 2)
+  upload(edit state, "r3", 130)
+  _ = catch_up(edit state)
+  upload(edit state, "r2", 130, attempt: 2, shard_count: 2)
+  expect not is_behind(state, "arm", floor: 2) and track_of_each(state).open_since == 3
+
+  upload(edit state, "r2", 130, shard: 2, shard_count: 2)
+  expect catch_up(edit state) == ["r1", "r2", "r3"] and track_of_each(state).open_since == 2
+}
+
+test "a new floor starts the tracks over, and a half-cleared class can't go back to the old one" {
+  var state = after_first_run()
+  upload(edit state, "r2", 105)
+  _ = catch_up(edit state)
+  expect is_behind(state, "arm", floor: 10)
+
+  clear(edit state, "arm", floor: 10, small)
+  floor: Floor = each(2, 10)
+  expect catch_up(edit state, floor) == ["r1", "r2"]
+  expect (track_of_each(state).open_since is none) == (floor == 10)
+}
+
+test "a draft is dropped if one of its runs, or an earlier one, changes meanwhile" {
+  var state = after_first_run()
+  upload(edit state, "r2", 130, shard_count: 2)
+  upload(edit state, "r3", 130)
+  overtaken = draft(state, "arm", small)
+  saved = each(0, 1)
+  for batch in 0..saved { expect save(edit state, overtaken, batch) }
+
+  match each("r1", "r2", "r3") {
+    "r2" => upload(edit state, "r2", 130, shard: 2, shard_count: 2)
+    "r1" => upload(edit state, "r1", 130, attempt: 2)
+    else => upload(edit state, "r3", 100, attempt: 2)
+  }
+
+  expect not save(edit state, overtaken, saved)
+  _ = catch_up(edit state)
+  expect track_of_each(state).open_since != 3
+}
+
+test "a draft is still saved if a later run arrives meanwhile" {
+  var state = after_first_run()
+  upload(edit state, "r2", 130)
+  made = draft(state, "arm", small)
+  upload(edit state, "r3", 140)
+  expect save(edit state, made, 0) and save(edit state, made, 1)
+  expect catch_up(edit state) == ["r3"]
+}
+
+test "after a draft was saved in part, no run counts twice and no earlier run is read" {
+  var state = after_first_run()
+  for id in ["r2", "r3"] { upload(edit state, id, 50) }
+  expect save(edit state, draft(state, "arm", small), 0)
+
+  expect catch_up(edit state) == ["r2", "r3"]
+  expect track_of_each(state).reference == Mark { run: 1, time: 100 }
+}
