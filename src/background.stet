@@ -61,7 +61,7 @@ fn end_turn(id: RunId) {
 
 pub const queue_capacity = 10_000
 const worker_count = 2
-const sweep_interval = 30s
+pub const sweep_interval = 30s
 
 pub fn add_tasks(edit router: http.Router<Text>, floor: Floor) {
   router.background(() => run_workers(id => compare(id, floor)))

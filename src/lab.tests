@@ -32,6 +32,13 @@ pub data Form {
   rows: Text = "sort,100\n",
 }
 
+// Returns a row for each of the benchmarks with these numbers.
+pub fn numbered_rows(from: Int, to: Int, time: Int) -> Text {
+  var rows = ""
+  for i in from..to { rows.add("b{i},{time}\n") }
+  rows
+}
+
 // Sends the form with a whole file of its rows, whose last needn't be given its line break.
 pub fn send(client: TestClient, form: Form) -> Reply {
   file = "benchmark,nanoseconds\n{form.rows}"

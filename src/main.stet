@@ -13,9 +13,11 @@ import server/work_queue
 import ./access { admin_role }
 import ./accounts
 import ./background
+import ./classes
 import ./dashboard
 import ./keys
 import ./state { database }
+import ./tracker
 import ./upload
 import ./verdicts { Floor }
 
@@ -26,7 +28,9 @@ fn add_routes(edit router: http.Router<Text>, floor: Floor) {
   keys.add_routes(edit router)
   upload.add_routes(edit router)
   dashboard.add_routes(edit router)
+  classes.add_routes(edit router, floor)
   background.add_tasks(edit router, floor)
+  tracker.add_tasks(edit router, floor)
   router.health("/healthz", () => true)
 }
 
@@ -45,7 +49,8 @@ fn main() {
   // Check the settings first, since opening the data may upgrade it, and that can't be undone.
   http_config.validate(host)
   with saved_state.Store = saved_state_disk.open(database),
-      background.Queue = work_queue.new(background.queue_capacity) {
+      background.Queue = work_queue.new(background.queue_capacity),
+      tracker.Queue = work_queue.new(background.queue_capacity) {
     accounts.set_up_admin()
     cores.each(config.core_count(port), _ => {
       http.serve(

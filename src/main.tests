@@ -9,7 +9,9 @@ import server/scenarios {
   send_sigterm, set_disk_fault, start, wait,
 }
 import server/two_worlds
-import ./lab { Form, holder_of, log_in, new_key, send, send_file, send_parts, try_login }
+import ./lab {
+  Form, holder_of, log_in, new_key, numbered_rows, send, send_file, send_parts, try_login,
+}
 import ./model { Sent }
 
 with scenarios
@@ -326,12 +328,13 @@ fn set_up_lab(name: Str) -> Customer {
   wait(1s)
   expect viewer.get("/runs/{name}/shards/1").status() == 200
   expect viewer.get("/runs/{name}/verdicts").status() == 200
+  expect viewer.get("/classes/arm/regressions").status() == 200
 
   Customer {
     people: [admin, viewer, machine],
     refused: [
       (machine, "/* except /shards /login /healthz"),
-      (viewer, "/* except /runs/* /login /healthz"),
+      (viewer, "/* except /runs/* /classes/* /login /healthz"),
       (admin, "/shards"),
       (anonymous(), "/* except /login /healthz"),
       (revoked_key(admin, "machine"), "/* except /login /healthz"),
@@ -375,6 +378,7 @@ test "a stranger or a machine can't tell what a run's timings are" {
       _ = send(nosy, Form { run_id: "b", attempt: "2", rows: "sort,5" })
       _ = send(nosy, Form { run_id: "b", machine_class: "x86" })
       _ = send(nosy, Form { run_id: "c" })
+      worlds.also_get(["/classes/arm/regressions"])
       worlds.also_get(["/runs/b", "/runs/b/shards/1", "/runs/b/verdicts?only_flagged=true"])
     },
     except: ["POST /shards"],
@@ -551,13 +555,6 @@ test "while a retry is being compared, the dashboard doesn't get the old verdict
     wait(1m)
     expect admin.get("/runs/b/verdicts").text_at("verdicts.0.verdict") == "flagged"
   })
-}
-
-// Returns a row for each of the benchmarks with these numbers.
-fn numbered_rows(from: Int, to: Int, time: Int) -> Text {
-  var rows = ""
-  for i in from..to { rows.add("b{i},{time}\n") }
-  rows
 }
 
 test "a run that's over the limit, and the run after it, are compared once a retry makes it fit" {

@@ -36,6 +36,19 @@ pub fn is_behind(state: State, class: MachineClass, floor: Floor) -> Bool {
   next_complete(state.runs, class, progress_at(state, class, floor)?.through else 0) is not none
 }
 
+// Returns the classes that are behind. It looks at two runs of each class at most.
+pub fn classes_behind(state: State, floor: Floor) -> List<MachineClass> {
+  var behind = List<MachineClass>()
+  var next = state.runs.all_by(it => it.complete).limit(1).values()
+  while next.pop() is some(run) {
+    class = run.machine_class
+    if is_behind(state, class, floor) { behind.push(class) }
+    next = state.runs.all_by(it => it.complete).after((class, Int.max_value())).limit(1).values()
+  }
+
+  behind
+}
+
 // Call this once a shard of the run has been stored.
 pub fn note_upload(edit state: State, id: RunId) {
   run = state.runs.get(id) else panic("a stored shard has a run")

@@ -114,6 +114,11 @@ pub State is store.Tables
 // What a new server starts with.
 pub fn State.empty() -> State { State {} }
 
+pub fn State.run_id_at(self, start_order: Int) -> RunId {
+  (id, _) = @runs.find(it => it.start, start_order) else panic("no run is ever removed")
+  id
+}
+
 // This is the only way to save verdicts, so they always come from a draft, and with its basis.
 pub fn State.put_comparison(edit self, draft: Draft, now: Moment) {
   claim is_saved(draft, self)

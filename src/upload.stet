@@ -9,6 +9,7 @@ import ./background
 import ./results
 import ./shards { Outcome, Refusal, Upload }
 import ./state { database, MachineClass, RunId, ShardNumber }
+import ./tracker
 
 const max_upload_bytes = 32 << 20
 
@@ -38,6 +39,7 @@ fn upload_shard(machine: Machine, edit out: http.Stream, request: Request) {
   })
 
   for id in due_ids { background.enqueue(id) }
+  if not due_ids.is_empty() { tracker.enqueue(upload.machine_class) }
   out.send(http.json_of(200, receipt))
 }
 
