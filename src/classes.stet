@@ -1,14 +1,21 @@
-// The routes for a machine class's open regressions.
+// The routes for a machine class's open regressions, and for accepting them.
 import error
 import json { Json }
-import server/http { Request }
+import server/http { Request, Response, Staff }
 import server/verbs { Verbs }
+import ./acceptances
 import ./access { Viewer }
 import ./regressions
 import ./results { Name, Timing }
-import ./state { database, MachineClass, RunId, State }
+import ./state { database, Acceptance, Accepted, MachineClass, Reason, RunId, State }
+import ./tracker
 import ./tracks { Track }
 import ./verdicts { Floor }
+
+const max_accepted = 1_000
+
+// This holds the largest acceptance, even if it writes each character as an escape such as \u0041.
+const max_acceptance_bytes = 4 << 20
 
 pub fn add_routes(edit router: http.Router<Text>, floor: Floor) {
   router.with(http.Options { caller_kinds: ["_", "team_key"] }, group => {
@@ -17,6 +24,18 @@ pub fn add_routes(edit router: http.Router<Text>, floor: Floor) {
       (_: Viewer, request: Request, machine_class: MachineClass) => {
         database.read(request, state => http.json_of(200, list_view(state, machine_class, floor)))
       },
+    )
+
+    group.read("GET /classes/:machine_class/acceptances", list_acceptances)
+    group.write("DELETE /classes/:machine_class/acceptances/:id", undo)
+    group.with(
+      http.Options { max_body: max_acceptance_bytes },
+      large => large.write(
+        "POST /classes/:machine_class/acceptances",
+        (admin: Staff<Text>, request: Request, machine_class: MachineClass, new: NewAcceptance) => {
+          accept(admin, request, machine_class, new, floor)
+        },
+      ),
     )
   })
 }
@@ -68,4 +87,62 @@ fn is_listed_before(a: RegressionView, b: RegressionView) -> Bool {
   a_ratio = i128(a.time_ns.units) * i128(b.reference_ns.units)
   b_ratio = i128(b.time_ns.units) * i128(a.reference_ns.units)
   if a_ratio == b_ratio { a.benchmark < b.benchmark } else { a_ratio > b_ratio }
+}
+
+type AcceptedList = List<Accepted>
+  where 1 <= it.size <= max_accepted and Set.of(it.map(each => each.benchmark)).size == it.size,
+    "must be 1 to 1,000 different benchmarks"
+
+data NewAcceptance is Json { reason: Reason, regressions: AcceptedList }
+data Receipt is Json { id: Text }
+
+fn accept(
+  admin: Staff<Text>,
+  request: Request,
+  class: MachineClass,
+  new: NewAcceptance,
+  floor: Floor,
+) -> Response {
+  database.write(request, admin, (state, tx) => {
+    id = tx.new_id()
+    made = Acceptance { accepted_at: tx.now, reason: new.reason, regressions: new.regressions }
+    acceptances.accept(edit state, class, id, made, floor) catch refusal {
+      fail match refusal {
+        :comparing => comparing()
+        :not_open => error.conflict("a regression doesn't match the current list", code: "not_open")
+      }
+    }
+
+    http.json_of(201, Receipt { id })
+  })
+}
+
+data AcceptanceView is Json {
+  id: Text,
+  accepted_at: Moment,
+  reason: Reason,
+  regressions: List<Accepted>,
+}
+
+data AcceptancesView is Json { acceptances: List<AcceptanceView> }
+
+fn list_acceptances(_: Viewer, request: Request, machine_class: MachineClass) -> Response {
+  database.read(request, state => {
+    views = state.acceptances.all().under(machine_class).reversed().map(row => {
+      Acceptance { accepted_at, reason, regressions: accepted } = row.value()
+      AcceptanceView { id: row.key().1, accepted_at, reason, regressions: accepted }
+    })
+
+    http.json_of(200, AcceptancesView { acceptances: views })
+  })
+}
+
+fn undo(admin: Staff<Text>, request: Request, machine_class: MachineClass, id: Str) -> Response {
+  response = database.write(request, admin, (state, _) => {
+    if not acceptances.undo(edit state, machine_class, id) { fail error.not_found() }
+    http.empty(204)
+  })
+
+  tracker.enqueue(machine_class)
+  response
 }

@@ -1,6 +1,8 @@
-// The list of open regressions. These run the real server, as src/main.tests does.
+// Open regressions and acceptances. These run the real server, as src/main.tests does.
 import json
-import server/scenarios { Reply, TestClient, set_disk_fault, start, wait }
+import server/scenarios {
+  Reply, TestClient, anonymous, kill, move_clock, set_disk_fault, start, wait,
+}
 import ./lab { Form, log_in, new_key, numbered_rows, send }
 import ./main
 
@@ -158,5 +160,166 @@ test "a class with no run that counts has no list" {
     it.upload(Form { ..half, shard: "2", rows: "one too many,1" })
     wait(1s)
     expect it.viewer.get(list_path).status() == 404
+  })
+}
+
+const acceptances_path = "/classes/arm/acceptances"
+
+// Accepts one regression once the list is ready, and returns the acceptance's id.
+fn Lab.accept(self, benchmark: Str, run_id: Str, time: Str) -> Text {
+  wait(1s)
+  reply = lab.accept(@admin, [(benchmark, run_id, time)])
+  expect reply.status() == 201
+  reply.text_at("id")
+}
+
+fn Lab.undo(self, id: Str) -> Int { @admin.delete("{acceptances_path}/{id}").status() }
+
+test "an acceptance closes just what it names, until that slows again or it's undone" {
+  with_lab(it => {
+    it.upload_runs(["a,100\nb,100", "a,130\nb,130"])
+    b = "b since r2: 130 in r2, from 100 in r1"
+    wait(1s)
+    verdicts_before = it.viewer.get("/runs/r2/verdicts")
+    expect verdicts_before.int_at("comparison.flagged_count") == 2
+    for wrong in [("b", "r2", "129"), ("b", "r1", "130"), ("b", "r9", "130"), ("c", "r2", "130")] {
+      expect is_refused(lab.accept(it.admin, [("a", "r2", "130"), wrong]), "not_open")
+    }
+
+    expect it.list() == ["a since r2: 130 in r2, from 100 in r1", b]
+    expect it.viewer.get(acceptances_path).body == `{"acceptances":[]}`
+
+    id = it.accept("a", "r2", "130")
+    expect it.list() == [b] and it.viewer.get("/runs/r2/verdicts").body == verdicts_before.body
+    expect is_refused(lab.accept(it.admin, [("a", "r2", "130")]), "not_open")
+
+    it.upload(Form { run_id: "r3", rows: "a,140" })
+    expect it.list() == [b, "a since r3: 140 in r3, from 130 in r2"]
+
+    expect it.admin.delete("/classes/arm64/acceptances/{id}").status() == 404
+    expect it.undo(id) == 204
+    expect it.list() == ["a since r2: 140 in r3, from 100 in r1", b]
+    expect it.viewer.get("/runs/r2/verdicts").body == verdicts_before.body
+    expect it.undo(id) == 404 and it.undo("x".repeat(4_000)) == 404
+  })
+}
+
+test "an acceptance excuses only the time that the admin saw, and outlasts a kill" {
+  with_lab(it => {
+    it.upload_runs(["sort,100", "sort,130"])
+    id = it.accept("sort", "r2", "130")
+    it.upload(Form { run_id: "r2", attempt: "2", rows: "sort,200" })
+    expect it.list() == ["sort since r2: 200 in r2, from 130 in r2"]
+    it.upload(Form { run_id: "r2", attempt: "3", rows: "sort,132" })
+    expect it.list().is_empty()
+
+    kill()
+    start([])
+    expect it.list().is_empty()
+    listed = it.viewer.get(acceptances_path)
+    expect listed.int_at("acceptances.size") == 1 and listed.text_at("acceptances.0.id") == id
+    expect listed.text_at("acceptances.0.reason") == "meant"
+    expect listed.text_at("acceptances.0.accepted_at").starts_with("2027-03-01T09:0")
+    expect listed.json_at("acceptances.0.regressions")
+      == `[{"benchmark":"sort","run_id":"r2","time_ns":130.000}]`
+  })
+}
+
+test "of two acceptances at one run the later wins, even if the clock went back" {
+  with_lab(it => {
+    it.upload_runs(["sort,100", "sort,130"])
+    first = it.accept("sort", "r2", "130")
+    it.upload(Form { run_id: "r2", attempt: "2", rows: "sort,200" })
+    move_clock(-1h)
+    second = it.accept("sort", "r2", "200")
+    listed = it.admin.get(acceptances_path)
+    expect [0, 1].map(i => listed.text_at("acceptances.{i}.id")) == [second, first]
+
+    it.upload(Form { run_id: "r2", attempt: "3", rows: "sort,300" })
+    expect it.list() == ["sort since r2: 300 in r2, from 200 in r2"]
+    expect it.undo(second) == 204 and it.list() == ["sort since r2: 300 in r2, from 130 in r2"]
+  })
+}
+
+test "an acceptance stands if a retry drops the benchmark or goes over the limit" {
+  set_time_limit(5m)
+  rows = each("", numbered_rows(0, 50_000, 500))
+  with_lab(it => {
+    it.upload(Form { run_id: "r1", rows: "b1,100" })
+    second = Form { run_id: "r2", shard_count: "2", rows: "b1,130" }
+    it.upload(second)
+    it.upload(Form { ..second, shard: "2", rows: "other,1" })
+    _ = it.accept("b1", "r2", "130")
+
+    it.upload(Form { ..second, attempt: "2", rows })
+    it.upload(Form { run_id: "r3", rows: "b1,140" })
+    expect it.list() == ["b1 since r3: 140 in r3, from 130 in r2"]
+    it.upload(Form { run_id: "r1", attempt: "2", rows: "" })
+    expect it.list() == ["b1 since r3: 140 in r3, from 130 in r2"]
+  })
+}
+
+test "nothing is accepted while the list is out of date, or if the class has none" {
+  with_lab(it => {
+    expect is_refused(lab.accept(it.admin, [("sort", "r2", "130")]), "not_open")
+    it.upload_runs(["sort,100", "sort,130"])
+    wait(1s)
+    set_disk_fault(:slow(1s))
+    it.upload(Form { run_id: "r1", attempt: "2" })
+    expect is_refused(lab.accept(it.admin, [("sort", "r2", "130")]), "comparing")
+    expect it.viewer.get(acceptances_path).int_at("acceptances.size") == 0
+  })
+}
+
+test "only the admin accepts or undoes, and a machine can't read" {
+  with_lab(it => {
+    it.upload_runs(["sort,100", "sort,130"])
+    id = it.accept("sort", "r2", "130")
+    for (client, status) in [(anonymous(), 401), (it.machine, 403), (it.viewer, 403)] {
+      expect lab.accept(client, [("sort", "r2", "130")]).status() == status
+      expect client.delete("{acceptances_path}/{id}").status() == status
+    }
+
+    for path in [list_path, acceptances_path] {
+      expect anonymous().get(path).status() == 401 and it.machine.get(path).status() == 403
+      expect it.viewer.get(path).status() == 200 and it.admin.get(path).status() == 200
+    }
+  })
+}
+
+test "an acceptance needs a reason and 1 to 1,000 different benchmarks, and nothing else" {
+  with_lab(it => {
+    it.upload_runs([numbered_rows(0, 1_001, 100), numbered_rows(0, 1_001, 130)])
+    wait(1s)
+    all = List.filled_by(1_001, i => ("b{i}", copy "r2", copy "130"))
+    for reason in ["", "{"é".repeat(250)}!"] {
+      expect lab.accept(it.admin, all[..1], reason).status() == 400
+    }
+
+    for entries in [all[..0], all[..1] + all[..1], all[..]] {
+      expect lab.accept(it.admin, entries).status() == 400
+    }
+
+    good = `{"reason":"meant","regressions":[{"benchmark":"b0","run_id":"r2","time_ns":130}]}`
+    mistakes = [
+      ("130", "-1"),
+      ("130", "130.0001"),
+      ("130", "null"),
+      ("130", `130,"reference_ns":100`),
+      (`,"time_ns":130`, ""),
+      ("b0", ""),
+      ("r2", "r/2"),
+      (`"reason":"meant",`, ""),
+      ("]}", "]"),
+      (good, ""),
+    ]
+
+    for (right, wrong) in mistakes {
+      expect it.admin.post(acceptances_path, good.replace(right, wrong)).status() == 400
+    }
+
+    expect it.admin.post(acceptances_path, "reason=meant", :form).status() == 400
+    expect lab.accept(it.admin, all[..1_000], "é".repeat(250)).status() == 201
+    expect it.list() == ["b1000 since r2: 130 in r2, from 100 in r1"]
   })
 }

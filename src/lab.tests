@@ -1,4 +1,5 @@
 // What the scenes use to play the lab's admin and machines.
+import json
 import multipart
 import server/scenarios { Reply, TestClient, anonymous, as_user }
 
@@ -61,4 +62,19 @@ pub fn send_parts(client: TestClient, parts: [multipart.Part]) -> Reply {
   form = multipart.encode(parts) catch _ { panic("the test's form can be encoded") }
   client.with_header("content-type", form.content_type)
     .call_with_bytes("POST", "/shards", form.body)
+}
+
+// Accepts regressions, each of which is a benchmark, a run's id and a time.
+pub fn accept(
+  client: TestClient,
+  entries: [(Text, Text, Text)],
+  reason: Str = "meant",
+  class: Str = "arm",
+) -> Reply {
+  objects = entries.map(((benchmark, run_id, time)) => {
+    "\{\"benchmark\":{json.quote(benchmark)},\"run_id\":\"{run_id}\",\"time_ns\":{time}}"
+  })
+
+  body = "\{\"reason\":{json.quote(reason)},\"regressions\":[{objects.join(",")}]}"
+  client.post("/classes/{class}/acceptances", body)
 }

@@ -328,13 +328,19 @@ fn set_up_lab(name: Str) -> Customer {
   wait(1s)
   expect viewer.get("/runs/{name}/shards/1").status() == 200
   expect viewer.get("/runs/{name}/verdicts").status() == 200
+  expect send(machine, Form { run_id: "{name}-slow", rows: "{name},130" }).status() == 200
+  wait(1s)
   expect viewer.get("/classes/arm/regressions").status() == 200
+  expect lab.accept(admin, [(name, "{name}-slow", "130")]).status() == 201
+  expect viewer.get("/classes/arm/acceptances").status() == 200
 
   Customer {
     people: [admin, viewer, machine],
     refused: [
       (machine, "/* except /shards /login /healthz"),
       (viewer, "/* except /runs/* /classes/* /login /healthz"),
+      (viewer, "POST /classes/*"),
+      (viewer, "DELETE /classes/*"),
       (admin, "/shards"),
       (anonymous(), "/* except /login /healthz"),
       (revoked_key(admin, "machine"), "/* except /login /healthz"),
@@ -378,7 +384,8 @@ test "a stranger or a machine can't tell what a run's timings are" {
       _ = send(nosy, Form { run_id: "b", attempt: "2", rows: "sort,5" })
       _ = send(nosy, Form { run_id: "b", machine_class: "x86" })
       _ = send(nosy, Form { run_id: "c" })
-      worlds.also_get(["/classes/arm/regressions"])
+      for outsider in [nosy, anonymous()] { _ = lab.accept(outsider, [("sort", "b", "200")]) }
+      worlds.also_get(["/classes/arm/regressions", "/classes/arm/acceptances"])
       worlds.also_get(["/runs/b", "/runs/b/shards/1", "/runs/b/verdicts?only_flagged=true"])
     },
     except: ["POST /shards"],

@@ -6,9 +6,10 @@
 //
 // Only one task may call `clear`, `draft` and `save`, since a draft builds on the tracks that it
 // read.
+import ./acceptances
 import ./baselines { next_complete }
 import ./pooling { results_of }
-import ./results { Name }
+import ./results { Name, Results }
 import ./state { MachineClass, Progress, RunId, State }
 import ./tracks { Track }
 import ./verdicts { Floor }
@@ -86,16 +87,23 @@ pub fn draft(state: State, class: MachineClass, portions: Portions) -> Draft {
   var changed = Map<Name, Track>(), shards_read = 0
   while shards_read < portions.shards and changed.size <= portions.tracks {
     (id, run) = next_complete(state.runs, class, end.through) else break
-    if results_of(state, id) is some(timed) {
-      end.latest_run_id = id
-      for name, timings in timed {
-        was = changed.get(name) else state.tracks.get((class, name))
+    counted = results_of(state, id)
+    if counted is not none { end.latest_run_id = id }
 
-        // An earlier draft may have been saved in part.
-        if was is some(track) and track.latest.run >= run.start_order { continue }
-        changed[name] = tracks.advance(was, run.start_order, none, timings, start.floor)
-          else panic("a benchmark that's timed has a track")
-      }
+    // An acceptance stands even if its run no longer has the benchmark, or is over the limit.
+    (timed, accepted) = (counted else Results(), acceptances.times_at(state, id))
+    for name in timed.keys() + accepted.keys().filter(name => not timed.has(name)) {
+      was = changed.get(name) else state.tracks.get((class, name))
+
+      // An earlier draft may have been saved in part.
+      if was is some(track) and track.latest.run >= run.start_order { continue }
+      changed[name] = tracks.advance(
+        was,
+        run.start_order,
+        accepted.get(name),
+        timed.get(name),
+        start.floor,
+      ) else panic("a benchmark that's timed or accepted has a track")
     }
 
     end.through = run.start_order

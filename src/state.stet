@@ -1,9 +1,10 @@
 // The stored data, and the rules that every change to it has to pass.
+import json { Json }
 import server/saved_state { Tx }
 import server/store
 import ./baselines { successor_of }
 import ./comparisons { basis_of, Draft, is_accounted_for, is_saved }
-import ./results { Name, Results }
+import ./results { Name, Results, Timing }
 import ./revisions { follows }
 import ./tracks { Track }
 import ./validity { is_valid }
@@ -97,6 +98,24 @@ pub TrackIndexes is store.Indexes<(MachineClass, Name), Track> {
   }
 }
 
+pub type Reason = Text where 1 <= it.size <= 500
+
+// A regression as the list showed it to the admin.
+pub data Accepted is Json { benchmark: Name, run_id: RunId, time_ns: Timing }
+
+pub data Acceptance { accepted_at: Moment, reason: Reason, regressions: List<Accepted> }
+
+// The text is an id from `tx.new_id()`, so a class's acceptances are in the order they were made.
+pub type AcceptanceKey = (MachineClass, Text)
+
+pub data AcceptanceIndexes { run: store.Index<RunId> }
+
+pub AcceptanceIndexes is store.Indexes<AcceptanceKey, Acceptance> {
+  fn add_keys(edit self, _key: AcceptanceKey, acceptance: Acceptance) {
+    for accepted in acceptance.regressions { @run.add(accepted.run_id) }
+  }
+}
+
 // The tables that have a part for each benchmark are on disk.
 pub type State {
   pub runs: Runs = store.Table(),
@@ -107,6 +126,8 @@ pub type State {
   pub runs_started: Int = 0,
   pub progress: store.Table<MachineClass, Progress> = store.Table(),
   pub tracks: store.Table<(MachineClass, Name), Track, store.OnDisk, TrackIndexes> = store.Table(),
+  pub acceptances: store.Table<AcceptanceKey, Acceptance, store.OnDisk, AcceptanceIndexes> =
+    store.Table(),
 }
 
 pub State is store.Tables
@@ -147,7 +168,17 @@ pub State is saved_state.Stored {
   // saved.
   fn rules(before: State, after: State, edit tx: Tx) {
     // A new table won't compile until it's listed here.
-    State { runs, shards, comparisons, verdicts: _, due, runs_started, progress, tracks: _ } = after
+    State {
+      runs,
+      shards,
+      comparisons,
+      verdicts: _,
+      due,
+      runs_started,
+      progress,
+      tracks: _,
+      acceptances,
+    } = after
 
     attempts_rise = shards.all_changes(before.shards, (_, old_shard, new_shard) => {
       was = old_shard else return true
@@ -261,6 +292,17 @@ pub State is saved_state.Stored {
     )
 
     proved require kept_tracks
+
+    acceptances_are_fixed = acceptances.all_changes(before.acceptances, ((class, _), was, now) => {
+      was is none or (now is none and not progress.has(class))
+    })
+
+    kept_acceptances = tx.keeps_rule(
+      "an acceptance is never edited, and undoing it starts its class's tracks over",
+      acceptances_are_fixed,
+    )
+
+    proved require kept_acceptances
 
     // `is_valid` also has the rule for `verdicts`, whose rows are too large to read again here.
     // The tests that break a rule on purpose skip this.

@@ -202,3 +202,26 @@ test "a class's tracks start over if a run that they've reached changes" {
   expect retrying_tracked_a(reach: 1, starts_over: true) is none
   expect retrying_tracked_a(reach: 1, starts_over: false) == rule
 }
+
+// Edits a state in which class "arm" has its progress and one acceptance.
+fn once_accepted(make_edit: fn(edit State)) -> Text? {
+  refusal_after(state => {
+    state.progress.put("arm", Progress { floor: 2 })
+    state.acceptances.put(("arm", "1"), acceptance_for("meant"))
+  }, make_edit)
+}
+
+fn acceptance_for(reason: Reason) -> Acceptance {
+  Acceptance { accepted_at: Moment.epoch(), reason, regressions: [] }
+}
+
+test "an acceptance is never edited, and undoing it starts its class's tracks over" {
+  rule = "an acceptance is never edited, and undoing it starts its class's tracks over"
+  expect once_accepted(state => state.acceptances.put(("arm", "2"), acceptance_for("new"))) is none
+  expect once_accepted(state => state.acceptances.put(("arm", "1"), acceptance_for("new"))) == rule
+  expect once_accepted(state => state.acceptances.remove(("arm", "1"))) == rule
+  expect once_accepted(state => {
+    state.acceptances.remove(("arm", "1"))
+    state.progress.remove("arm")
+  }) is none
+}
