@@ -5,11 +5,9 @@ import server/http { Request, Response, Staff }
 import server/verbs { Verbs }
 import ./acceptances
 import ./access { Viewer }
-import ./regressions
-import ./results { Name, Timing }
+import ./listing
 import ./state { database, Acceptance, Accepted, MachineClass, Reason, RunId, State }
 import ./tracker
-import ./tracks { Track }
 import ./verdicts { Floor }
 
 const max_accepted = 1_000
@@ -22,7 +20,10 @@ pub fn add_routes(edit router: http.Router<Text>, floor: Floor) {
     group.read(
       "GET /classes/:machine_class/regressions",
       (_: Viewer, request: Request, machine_class: MachineClass) => {
-        database.read(request, state => http.json_of(200, list_view(state, machine_class, floor)))
+        database.read(
+          request,
+          state => http.json_of(200, listing.list_view(state, machine_class, floor)),
+        )
       },
     )
 
@@ -38,55 +39,6 @@ pub fn add_routes(edit router: http.Router<Text>, floor: Floor) {
       ),
     )
   })
-}
-
-data RegressionView is Json {
-  benchmark: Name,
-  since_run_id: RunId,
-  run_id: RunId,
-  time_ns: Timing,
-  reference_run_id: RunId,
-  reference_ns: Timing,
-}
-
-data ListView is Json { run_id: RunId, floor_percent: Floor, regressions: List<RegressionView> }
-
-fn list_view(state: State, class: MachineClass, floor: Floor) -> ListView {
-  if regressions.is_behind(state, class, floor) { fail comparing() }
-  run_id = error.found(regressions.progress_at(state, class, floor)?.latest_run_id)
-
-  var views = List<RegressionView>()
-  for row in state.tracks.all_with_key(it => it.open, class) {
-    views.push(regression_view(state, row.key().1, row.value()))
-  }
-
-  views.sort_with(is_listed_before)
-  ListView { run_id, floor_percent: floor, regressions: views }
-}
-
-fn comparing() -> error.Error {
-  error.conflict("the list of regressions is being brought up to date", code: "comparing")
-}
-
-fn regression_view(state: State, benchmark: Name, track: Track) -> RegressionView {
-  since = track.open_since else panic("the index lists only open tracks")
-  RegressionView {
-    benchmark,
-    since_run_id: state.run_id_at(since),
-    run_id: state.run_id_at(track.latest.run),
-    time_ns: track.latest.time,
-    reference_run_id: state.run_id_at(track.reference.run),
-    reference_ns: track.reference.time,
-  }
-}
-
-// Compares the two ratios of time to reference without dividing, so that nothing is rounded. An
-// open benchmark's time is above its reference, so references of 0 come first and tie with each
-// other.
-fn is_listed_before(a: RegressionView, b: RegressionView) -> Bool {
-  a_ratio = i128(a.time_ns.units) * i128(b.reference_ns.units)
-  b_ratio = i128(b.time_ns.units) * i128(a.reference_ns.units)
-  if a_ratio == b_ratio { a.benchmark < b.benchmark } else { a_ratio > b_ratio }
 }
 
 type AcceptedList = List<Accepted>
@@ -108,7 +60,7 @@ fn accept(
     made = Acceptance { accepted_at: tx.now, reason: new.reason, regressions: new.regressions }
     acceptances.accept(edit state, class, id, made, floor) catch refusal {
       fail match refusal {
-        :comparing => comparing()
+        :comparing => listing.comparing()
         :not_open => error.conflict("a regression doesn't match the current list", code: "not_open")
       }
     }

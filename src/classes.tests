@@ -27,7 +27,7 @@ fn Lab.upload_runs(self, runs: [Str]) {
 }
 
 fn entries_of(reply: Reply) -> List<Text> {
-  json.decode<List<RegressionView>>(reply.json_at("regressions")).map(it => {
+  json.decode<List<listing.RegressionView>>(reply.json_at("regressions")).map(it => {
     time = "{it.time_ns.text().without_trailing_zeros()} in {it.run_id}"
     reference = "{it.reference_ns.text().without_trailing_zeros()} in {it.reference_run_id}"
     "{it.benchmark} since {it.since_run_id}: {time}, from {reference}"
