@@ -694,8 +694,34 @@ fn form_of(sent: Sent) -> Form {
   }
 }
 
-// The uploads that a test has sent, and the floor that the server had for each.
-data History { log: List<Sent> = [], floors: List<model.Floor> = [] }
+// The uploads that a test has sent, the floor that the server had for each, and the acceptances
+// that stand, with their ids.
+data History {
+  log: List<Sent> = [],
+  floors: List<model.Floor> = [],
+  standing: List<(Text, List<model.Accepted>)> = [],
+}
+
+fn History.regressions(self, class: Str, floor: model.Floor) -> List<model.Regression> {
+  accepted = @standing.flat_map(((_, entries)) => entries)
+  model.regressions(model.counted(@log, class), accepted, floor)
+}
+
+// Accepts all that's open on the class "arm".
+fn History.accept(edit self, admin: TestClient, floor: model.Floor) {
+  open = @regressions("arm", floor).map(it => it.accepted())
+  if open.is_empty() { return }
+
+  reply = lab.accept(admin, open.map(it => (it.benchmark, it.run_id, "{it.time_ns}")))
+  expect reply.status() == 201
+  @standing.push((reply.text_at("id"), open))
+}
+
+fn History.undo_oldest(edit self, admin: TestClient) {
+  if @standing.is_empty() { return }
+  (id, _) = @standing.remove(0)
+  expect admin.delete("/classes/arm/acceptances/{id}").status() == 204
+}
 
 fn History.send(edit self, machine: TestClient, sent: Sent, floor: model.Floor) {
   expected = model.outcome(@log, sent)
@@ -755,6 +781,37 @@ fn expect_replies_to_agree(viewer: TestClient, run: model.Run) {
   expect viewer.get("/runs/{run.id}").json_at("comparison") == all.json_at("comparison")
 }
 
+// A list that's still being worked out passes only if `may_be_behind`.
+fn expect_lists_as_in_model(
+  viewer: TestClient,
+  history: History,
+  floor: model.Floor,
+  may_be_behind: Bool = false,
+) {
+  for class in ["arm", "arm64"] {
+    reply = viewer.get("/classes/{class}/regressions")
+    latest = model.counted(history.log, class).last() else {
+      expect reply.status() == 404
+      continue
+    }
+
+    if may_be_behind and reply.status() == 409 and reply.text_at("error") == "comparing" {
+      continue
+    }
+
+    expect reply.text_at("run_id") == latest.id
+    expect json.decode<verdicts.Percent>(reply.json_at("floor_percent")).units == floor.hundredths
+    expect reply.json_at("regressions") == json.encode(history.regressions(class, floor))
+  }
+
+  listed = viewer.get("/classes/arm/acceptances")
+  expect listed.int_at("acceptances.size") == history.standing.size
+  for i, (id, entries) in history.standing.reversed() {
+    expect listed.text_at("acceptances.{i}.id") == id
+    expect listed.json_at("acceptances.{i}.regressions") == json.encode(entries)
+  }
+}
+
 fn expect_as_in_model(viewer: TestClient, history: History) {
   log = history.log
   listed = viewer.get("/runs")
@@ -780,6 +837,8 @@ type Step =
   | look
   | restart(Stop)
   | set_floor(model.Floor)
+  | accept
+  | undo
 
 type Stop = sigterm | kill | power_loss
 
@@ -801,7 +860,13 @@ fn play(steps: [Step]) {
         :look => {
           wait(100ms)
           expect_as_in_model(admin, history)
+          expect_lists_as_in_model(admin, history, floor)
         }
+        :accept => {
+          wait(100ms)
+          history.accept(admin, floor)
+        }
+        :undo => history.undo_oldest(admin)
         :restart(stop) => {
           match stop {
             :sigterm => send_sigterm()
@@ -817,6 +882,8 @@ fn play(steps: [Step]) {
           floor = new_floor
         }
       }
+
+      expect_lists_as_in_model(admin, history, floor, may_be_behind: true)
     }
   })
 }

@@ -144,3 +144,74 @@ fn verdict(benchmark: Str, run: Summary?, baseline: Summary?, floor: Floor) -> V
     noise_band_ns: Nanoseconds.units(max(spread, was.time_ns.units * floor.hundredths / 10_000)),
   }
 }
+
+// A run that counts toward its class's list of regressions.
+pub data Counted { id: Text, timed: Map<Text, Summary> }
+
+pub data Accepted is Json { benchmark: Text, run_id: Text, time_ns: Nanoseconds }
+
+pub data Regression is Json {
+  benchmark: Text,
+  since_run_id: Text,
+  run_id: Text,
+  time_ns: Nanoseconds,
+  reference_run_id: Text,
+  reference_ns: Nanoseconds,
+}
+
+pub fn Regression.accepted(self) -> Accepted {
+  Accepted { benchmark: @benchmark, run_id: @run_id, time_ns: @time_ns }
+}
+
+pub fn counted(log: [Sent], class: Str) -> List<Counted> {
+  started(log).filter(run => run.class == class and is_complete(log, run)).map(run => {
+    Counted { id: run.id, timed: summaries(kept_of(log, run).flat_map(sent => sent.rows)) }
+  })
+}
+
+// Returns the list for these runs and these standing acceptances, both given oldest first.
+pub fn regressions(runs: [Counted], accepted: [Accepted], floor: Floor) -> List<Regression> {
+  Benchmark.all
+    .filter_map(it => regression(it.name, runs, accepted, floor))
+    .sorted_by(it => (-F64(it.time_ns.units) / F64(it.reference_ns.units), it.benchmark[..]))
+}
+
+data Timed { run_id: Text, time: Nanoseconds }
+
+fn regression(benchmark: Str, runs: [Counted], accepted: [Accepted], floor: Floor) -> Regression? {
+  var reference: Timed? = none, latest: Timed? = none, since: Text? = none, row = List<Timed>()
+  for run in runs {
+    if accepted.last_where(it => it.benchmark == benchmark and it.run_id == run.id) is some(last) {
+      reference = Timed { run_id: run.id, time: last.time_ns }
+      since = none
+      row.clear()
+    }
+
+    summary = run.timed.get(benchmark) else continue
+    now = Timed { run_id: run.id, time: summary.time_ns }
+    latest = now
+    if reference is none { reference = now }
+
+    // These are in ten-thousandths of a unit.
+    standard = reference?.time.units else panic("it has just been set")
+    above = (now.time.units - standard) * 10_000
+    band = max(standard * floor.hundredths, summary.spread_ns.units * 10_000)
+    if above > band and since is none { since = run.id }
+    if above <= standard * floor.hundredths { since = none }
+
+    if -above > band { row.push(now) } else { row.clear() }
+    if row.size == 3 {
+      reference = row.first_where(it => row.all(other => other.time <= it.time))
+      row.clear()
+    }
+  }
+
+  Regression {
+    benchmark,
+    since_run_id: try since,
+    run_id: (try latest).run_id,
+    time_ns: (try latest).time,
+    reference_run_id: (try reference).run_id,
+    reference_ns: (try reference).time,
+  }
+}

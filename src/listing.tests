@@ -1,0 +1,165 @@
+// The list against the plain model, over histories that are longer than the scenes' and with the
+// background stopped at any point.
+import ./acceptances
+import ./model { Counted, Row, Whole }
+import ./regressions { Draft, Portions }
+import ./results { Nanoseconds, Results, Timings }
+import ./shards { Upload }
+import ./state { Acceptance, Accepted }
+
+type RunNumber = Int where 0 <= it < 12
+type Choice = Int where 0 <= it <= 2
+
+// Most benchmarks have one timing, so that they're often outside their band.
+data Sent { run: RunNumber, is_second: Bool, hash: Whole?, sort: Whole, sort2: Whole?, extra: Row? }
+
+fn Sent.shard_count(self) -> Int {
+  if @run % 4 == 1 { 2 } else { 1 }
+}
+
+fn Sent.shard(self) -> Int {
+  if @is_second { @shard_count() } else { 1 }
+}
+
+fn Sent.rows(self) -> List<Row> {
+  rows: List<Row?> = [
+    @hash.map(whole => Row { benchmark: :hash, whole }),
+    if @is_second { none } else { Row { benchmark: :sort, whole: @sort } },
+    @sort2.map(whole => Row { benchmark: :sort2, whole }),
+    @extra,
+  ]
+
+  rows.filter_map(row => row)
+}
+
+type Step =
+  | upload(Sent)
+  | work(Choice)  // The background takes one to three steps.
+  | catch_up
+  | restart(model.Floor)
+  | accept(Choice)
+  | undo(Choice)
+
+data World {
+  portions: Portions,
+  state: State = State.empty(),
+  floor: model.Floor = :usual,
+  saving: (Draft, Int)? = none,  // the background's draft, and its next batch
+  log: List<Sent> = [],
+  standing: List<(Text, model.Accepted)> = [],
+  ids_made: Int = 0,
+}
+
+fn World.floor_percent(self) -> Floor { verdicts.Percent.units(@floor.hundredths) }
+
+fn World.is_behind(self) -> Bool { regressions.is_behind(@state, "arm", @floor_percent()) }
+
+fn World.upload(edit self, sent: Sent) {
+  var timed = Results()
+  for name, summary in model.summaries(sent.rows()) {
+    fastest = Nanoseconds.units(summary.time_ns.units)
+    timed[name] = Timings { fastest, slowest: fastest + Nanoseconds.units(summary.spread_ns.units) }
+  }
+
+  upload = Upload {
+    run_id: "r{sent.run}",
+    machine_class: "arm",
+    shard: sent.shard(),
+    shard_count: sent.shard_count(),
+    attempt: @log.size,
+    results: timed,
+  }
+
+  expect shards.receive(edit @state, upload, Moment.epoch()) is (:stored, _)
+  @log.push(sent)
+}
+
+// Takes the background's next step. Anything else may happen between two of these.
+fn World.work(edit self) {
+  if @saving.take() is some((draft, batch)) {
+    is_saved = regressions.save(edit @state, draft, batch)
+    if is_saved and batch + 1 < draft.batch_count() { @saving = (draft, batch + 1) }
+  } else if not @is_behind() {
+    return
+  } else if regressions.progress_at(@state, "arm", @floor_percent()) is none {
+    regressions.clear(edit @state, "arm", @floor_percent(), @portions)
+  } else {
+    @saving = (regressions.draft(@state, "arm", @portions), 0)
+  }
+}
+
+fn World.counted(self) -> List<Counted> {
+  var started = Set<RunNumber>(), runs = List<Counted>()
+  for first in @log {
+    if not started.add(first.run) { continue }
+    kept =
+      [1, 2].filter_map(shard => @log.last_where(it => it.run == first.run and it.shard() == shard))
+    if kept.size < first.shard_count() { continue }
+    runs.push(Counted {
+      id: "r{first.run}",
+      timed: model.summaries(kept.flat_map(it => it.rows())),
+    })
+  }
+
+  runs
+}
+
+fn World.expected(self) -> List<model.Regression> {
+  model.regressions(@counted(), @standing.map(((_, accepted)) => accepted), @floor)
+}
+
+fn World.accept(edit self, choice: Choice) {
+  open = @expected()
+  if open.is_empty() or @is_behind() { return }
+
+  chosen = open[choice % open.size].accepted()
+  entry = json.decode<Accepted>(json.encode(chosen))
+  made = Acceptance { accepted_at: Moment.epoch(), reason: "meant", regressions: [entry] }
+  @ids_made += 1
+  id = @ids_made.zero_pad(9)
+  acceptances.accept(edit @state, "arm", id, made, @floor_percent())
+  @standing.push((id, chosen))
+}
+
+fn World.take_step(edit self, step: Step) {
+  match step {
+    :upload(sent) => @upload(sent)
+    :work(more) => for _ in 0..=more { @work() }
+    :catch_up => while @is_behind() { @work() }
+    :restart(floor) => {
+      @saving = none
+      @floor = floor
+    }
+    :accept(choice) => @accept(choice)
+    :undo(choice) => if choice < @standing.size {
+      expect acceptances.undo(edit @state, "arm", @standing.remove(choice).0)
+    }
+  }
+
+  view = list_view(@state, "arm", @floor_percent()) catch e {
+    expect e.status == if @counted().is_empty() { 404 } else { 409 }
+    expect e.status == 404 or @is_behind()
+    return
+  }
+
+  expect view.run_id == @counted().last()?.id
+  expect json.encode(view.regressions) == json.encode(@expected())
+}
+
+type Portion = Int where 1 <= it <= 4
+
+// Each round ends with the list shown, and most have an upload and an acceptance.
+data Round { sent: Sent, steps: [Step; 3], accepted: Choice? }
+
+test "a list that's shown is the model's, however the work is cut up or interrupted" (
+  rounds: [Round; 24],
+  sizes: [Portion; 3],
+) {
+  var world = World { portions: Portions { shards: sizes[0], tracks: sizes[1], batch: sizes[2] } }
+  for i, Round { sent, steps, accepted } in rounds {
+    world.take_step(:upload(if i < 10 { Sent { ..sent, run: i } } else { sent }))
+    for step in steps { world.take_step(step) }
+    world.take_step(:catch_up)
+    if accepted is some(choice) { world.take_step(:accept(choice)) }
+  }
+}
