@@ -7,7 +7,7 @@ import ./results { Nanoseconds, Results, Timings }
 import ./shards { Upload }
 import ./state { Acceptance, Accepted }
 
-type RunNumber = Int where 0 <= it < 12
+type RunNumber = Int where 0 <= it < 100
 type Choice = Int where 0 <= it <= 2
 
 // Most benchmarks have one timing, so that they're often outside their band.
@@ -33,10 +33,12 @@ fn Sent.rows(self) -> List<Row> {
 }
 
 type Step =
-  | upload(Sent)
-  | work(Choice)  // The background takes one to three steps.
+  | new_run(Sent)
+  | upload_to_recent(Sent)
+  | upload_to_any(Sent)
   | catch_up
-  | restart(model.Floor)
+  | crash
+  | set_floor(model.Floor)
   | accept(Choice)
   | undo(Choice)
 
@@ -47,6 +49,7 @@ data World {
   saving: (Draft, Int)? = none,  // the background's draft, and its next batch
   log: List<Sent> = [],
   standing: List<(Text, model.Accepted)> = [],
+  run_count: Int = 3,
   ids_made: Int = 0,
 }
 
@@ -123,10 +126,15 @@ fn World.accept(edit self, choice: Choice) {
 
 fn World.take_step(edit self, step: Step) {
   match step {
-    :upload(sent) => @upload(sent)
-    :work(more) => for _ in 0..=more { @work() }
+    :new_run(sent) => {
+      @upload(Sent { ..sent, run: @run_count })
+      @run_count += 1
+    }
+    :upload_to_recent(sent) => @upload(Sent { ..sent, run: @run_count - 1 - sent.run % 3 })
+    :upload_to_any(sent) => @upload(Sent { ..sent, run: sent.run % @run_count })
     :catch_up => while @is_behind() { @work() }
-    :restart(floor) => {
+    :crash => @saving = none
+    :set_floor(floor) => {
       @saving = none
       @floor = floor
     }
@@ -147,18 +155,24 @@ fn World.take_step(edit self, step: Step) {
 }
 
 type Portion = Int where 1 <= it <= 4
+type Pause = Int where 0 <= it <= 4
 
-// Each round ends with the list shown, and most have an upload and an acceptance.
-data Round { sent: Sent, steps: [Step; 3], accepted: Choice? }
+// Up to two new runs give the background work, and each step comes after it has taken a few of its
+// own. The round ends with the list shown.
+data Round { runs: [Sent?; 2], steps: [(Pause, Step); 2], accepted: Choice? }
 
 test "a list that's shown is the model's, however the work is cut up or interrupted" (
-  rounds: [Round; 24],
+  rounds: [Round; 20],
   sizes: [Portion; 3],
 ) {
   var world = World { portions: Portions { shards: sizes[0], tracks: sizes[1], batch: sizes[2] } }
-  for i, Round { sent, steps, accepted } in rounds {
-    world.take_step(:upload(if i < 10 { Sent { ..sent, run: i } } else { sent }))
-    for step in steps { world.take_step(step) }
+  for Round { runs, steps, accepted } in rounds {
+    for sent in runs.filter_map(it => it) { world.take_step(:new_run(sent)) }
+    for (pause, step) in steps {
+      for _ in 0..pause { world.work() }
+      world.take_step(step)
+    }
+
     world.take_step(:catch_up)
     if accepted is some(choice) { world.take_step(:accept(choice)) }
   }

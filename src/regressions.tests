@@ -112,6 +112,17 @@ test "a draft is still saved if a later run arrives meanwhile" {
   expect catch_up(edit state) == ["r3"]
 }
 
+test "a shorter draft doesn't forget how far an earlier one's tracks got" {
+  var state = after_first_run()
+  for id in ["r2", "r3"] { upload(edit state, id, 130) }
+  expect save(edit state, draft(state, "arm", small), 0)
+  expect save(edit state, draft(state, "arm", Portions { shards: 1 }), 0)
+
+  upload(edit state, "r3", 100, attempt: 2)
+  _ = catch_up(edit state)
+  expect track_of_each(state).open_since is none
+}
+
 test "after a draft was saved in part, no run counts twice and no earlier run is read" {
   var state = after_first_run()
   for id in ["r2", "r3"] { upload(edit state, id, 50) }
