@@ -1,5 +1,6 @@
 // Open regressions and acceptances. These run the real server, as src/main.tests does.
 import json
+import tasks
 import server/scenarios {
   Reply, TestClient, anonymous, kill, move_clock, set_disk_fault, start, wait,
 }
@@ -321,5 +322,81 @@ test "an acceptance needs a reason and 1 to 1,000 different benchmarks, and noth
     expect it.admin.post(acceptances_path, "reason=meant", :form).status() == 400
     expect lab.accept(it.admin, all[..1_000], "é".repeat(250)).status() == 201
     expect it.list() == ["b1000 since r2: 130 in r2, from 100 in r1"]
+  })
+}
+
+// These run many times, with a crash, a power loss, a full disk or a failed sync at each write.
+test "whatever fails, an acknowledged acceptance is kept, and the list agrees with what's stored" {
+  set_time_limit(5m)
+  with_lab(it => {
+    it.upload_runs(["a,100\nb,100", "a,130\nb,130"])
+    wait(1s)
+    reply = simulate(() => lab.accept(it.admin, [("a", "r2", "130"), ("b", "r2", "130")]))
+
+    wait(2m)
+    is_stored = it.viewer.get(acceptances_path).int_at("acceptances.size") == 1
+    if reply.end is :status(201) { expect is_stored }
+    expect it.list().size == if is_stored { 0 } else { 2 }
+  })
+}
+
+test "whatever fails, an acknowledged undoing is kept, and the list agrees with what's stored" {
+  set_time_limit(5m)
+  with_lab(it => {
+    it.upload_runs(["sort,100", "sort,130"])
+    id = it.accept("sort", "r2", "130")
+    reply = simulate(() => {
+      undone = it.admin.delete("{acceptances_path}/{id}")
+      wait(1s)
+      undone
+    })
+
+    early = it.viewer.get(list_path)
+    wait(2m)
+    is_undone = it.viewer.get(acceptances_path).int_at("acceptances.size") == 0
+    if reply.end is :status(204) { expect is_undone }
+    expect it.list().size == if is_undone { 1 } else { 0 }
+    expect is_refused(early, "comparing") or entries_of(early) == it.list()
+  })
+}
+
+// `simulate` runs this many times, with the server's tasks in a different order each time.
+test "acceptances, an undoing and a retry that arrive at once excuse only what the admin saw" {
+  with_lab(it => {
+    it.upload_runs(["a,100\nb,100", "a,130\nb,130"])
+    id = it.accept("b", "r2", "130")
+    (first, second, _, undone) = simulate(
+      only: [],
+      () => tasks.all(
+        () => lab.accept(it.admin, [("a", "r2", "130")]),
+        () => lab.accept(it.admin, [("a", "r2", "130")]),
+        () => it.upload(Form { run_id: "r2", attempt: "2", rows: "a,200\nb,130" }),
+        () => it.undo(id),
+      ),
+    )
+
+    accepted = [first, second].count(reply => reply.status() == 201)
+    expect accepted <= 1 and accepted + [first, second].count(reply => reply.status() == 409) == 2
+    expect undone == 204 and it.viewer.get(acceptances_path).int_at("acceptances.size") == accepted
+    reference = if accepted == 1 { "130 in r2" } else { "100 in r1" }
+    expect it.list()
+      == ["a since r2: 200 in r2, from {reference}", "b since r2: 130 in r2, from 100 in r1"]
+  })
+}
+
+test "a start brings every class's list up to date, with no upload" {
+  classes = ["arm", "arm.", "arm64", "x86"]
+  with_lab(it => {
+    for machine_class in classes {
+      it.upload(Form { run_id: "{machine_class}-1", machine_class })
+      it.upload(Form { run_id: "{machine_class}-2", machine_class, rows: "sort,101" })
+    }
+
+    start(["FLOOR_PERCENT=0"])
+    wait(1s)
+    for class in classes {
+      expect entries_of(it.viewer.get("/classes/{class}/regressions"))
+        == ["sort since {class}-2: 101 in {class}-2, from 100 in {class}-1"]
+    }
   })
 }

@@ -16,6 +16,7 @@ import ./background
 import ./classes
 import ./dashboard
 import ./keys
+import ./regressions { Portions }
 import ./state { database }
 import ./tracker
 import ./upload
@@ -23,14 +24,14 @@ import ./verdicts { Floor }
 
 const default_floor: Floor = 2
 
-fn add_routes(edit router: http.Router<Text>, floor: Floor) {
+fn add_routes(edit router: http.Router<Text>, floor: Floor, portions: Portions) {
   accounts.add_routes(edit router)
   keys.add_routes(edit router)
   upload.add_routes(edit router)
   dashboard.add_routes(edit router)
   classes.add_routes(edit router, floor)
   background.add_tasks(edit router, floor)
-  tracker.add_tasks(edit router, floor)
+  tracker.add_tasks(edit router, floor, portions)
   router.health("/healthz", () => true)
 }
 
@@ -38,7 +39,9 @@ fn sign_in(request: http.SignInRequest) -> auth.SignIn<Text> {
   members.identify_caller(request, database.members())
 }
 
-fn main() {
+fn main() { serve(Portions {}) }
+
+pub fn serve(portions: Portions) {
   system.private_file_modes()  // so that this machine's other users can't read what it saves
   host = settings.host("HOST") else "127.0.0.1"
   port = settings.port("PORT") else 8080
@@ -59,7 +62,7 @@ fn main() {
         http_config,
         sign_in,
         http.coded_errors,
-        router => add_routes(edit router, floor),
+        router => add_routes(edit router, floor, portions),
         store: database.upkeep(),
       )
     })

@@ -25,9 +25,9 @@ fn WaitingClasses.add(edit self, class: MachineClass) -> Bool { @classes.add(cla
 
 fn WaitingClasses.remove(edit self, class: MachineClass) { _ = @classes.swap_remove(class) }
 
-pub fn add_tasks(edit router: http.Router<Text>, floor: Floor) {
+pub fn add_tasks(edit router: http.Router<Text>, floor: Floor, portions: Portions) {
   // There must be only one worker, as src/regressions.stet says.
-  router.background(() => work_queue.worker(Queue, class => take_turn(class, floor)))
+  router.background(() => work_queue.worker(Queue, class => take_turn(class, floor, portions)))
   router.background(() => sweep(floor))
 }
 
@@ -41,12 +41,11 @@ pub fn enqueue(class: MachineClass) {
 }
 
 // Does one portion of the class's work, and leaves the rest until other classes have had a turn.
-fn take_turn(class: MachineClass, floor: Floor) {
+fn take_turn(class: MachineClass, floor: Floor, portions: Portions) {
   Waiting.remove(class)  // This comes first, since the turn may not see a later upload.
   snapshot = database.state()
   if not regressions.is_behind(snapshot, class, floor) { return }
 
-  portions = Portions {}
   if regressions.progress_at(snapshot, class, floor) is none {
     database.change(rules.no_caller(), (state, _) => {
       regressions.clear(edit state, class, floor, portions)

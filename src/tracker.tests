@@ -1,0 +1,48 @@
+// These run the real server, but with portions so small that three benchmarks take several turns
+// and batches. They run many times, with a crash, a power loss, a full disk or a failed sync at
+// each write.
+import server/scenarios { wait }
+import ./lab { Form, log_in, new_key, numbered_rows, send }
+import ./main as server
+
+with scenarios
+
+fn main() { server.serve(Portions { shards: 1, batch: 2 }) }
+
+test "whatever fails, the list catches up with a new run or a retry, and counts each run once" {
+  set_time_limit(5m)
+  late = each(Form { run_id: "r3" }, Form { run_id: "r2", attempt: "2" })
+  scenarios.run(main, settings: lab.admin_settings, () => {
+    admin = log_in()
+    machine = new_key(admin, "machine")
+    _ = send(machine, Form { run_id: "r1", rows: numbered_rows(0, 3, 100) })
+    _ = send(machine, Form { run_id: "r2", rows: numbered_rows(0, 3, 50) })
+    wait(1s)
+
+    form = Form { ..late, rows: numbered_rows(0, 3, 51) }
+    simulate(() => {
+      _ = send(machine, form)
+      wait(1s)
+    })
+
+    wait(2m)
+    expect admin.get("/classes/arm/regressions").json_at("regressions") == "[]"
+
+    // The third faster run in a row sets the reference. If one counted twice, an earlier run would.
+    for next in [
+      form,
+      Form { run_id: "r3", rows: numbered_rows(0, 3, 51) },
+      Form { run_id: "r4", rows: numbered_rows(0, 3, 52) },
+      Form { run_id: "r5", rows: numbered_rows(0, 3, 80) },
+    ] {
+      expect send(machine, next).status() == 200
+    }
+
+    wait(1s)
+    list = admin.get("/classes/arm/regressions")
+    expect list.int_at("regressions.size") == 3
+    for i in 0..3 {
+      expect list.text_at("regressions.{i}.reference_run_id") == "r4"
+    }
+  })
+}
