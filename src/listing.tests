@@ -84,10 +84,10 @@ fn World.work(edit self) {
     if is_saved and batch + 1 < draft.batch_count() { @saving = (draft, batch + 1) }
   } else if not @is_behind() {
     return
-  } else if regressions.progress_at(@state, "arm", @floor_percent()) is none {
-    regressions.clear(edit @state, "arm", @floor_percent(), @portions)
+  } else if regressions.draft(@state, "arm", @floor_percent(), @portions) is some(draft) {
+    @saving = (draft, 0)
   } else {
-    @saving = (regressions.draft(@state, "arm", @portions), 0)
+    regressions.clear(edit @state, "arm", @floor_percent(), @portions)
   }
 }
 

@@ -9,8 +9,8 @@
 import ./acceptances
 import ./baselines { next_complete }
 import ./pooling { results_of }
-import ./results { Name, Results }
-import ./state { MachineClass, Progress, RunId, State }
+import ./results { Name, Results, Timing, Timings }
+import ./state { MachineClass, Progress, Run, RunId, State }
 import ./tracks { Track }
 import ./verdicts { Floor }
 
@@ -20,10 +20,11 @@ type Count = Int where 1 <= it <= 1_000_000
 pub data Portions {
   // A draft takes no more runs once it has read this many shards, so that other classes get turns.
   shards: Count = 1_000,
-  // Nor once it holds more than this many tracks.
-  tracks: Count = 50_000,
+  // Nor does it take another run that would have it hold more than this many tracks in memory.
+  // That's somewhat over a run's limit, so that large runs whose names barely differ share a draft.
+  tracks: Count = 60_000,
   // Uploads wait for a change, so one saves or removes only this many tracks.
-  batch: Count = 5_000,
+  batch: Count = 2_000,
 }
 
 // Returns the class's progress, or none if its tracks have to start over.
@@ -80,32 +81,22 @@ pub type Draft {
 
 pub fn Draft.batch_count(self) -> Size { @batches.size }
 
-// Takes the tracks through the class's next complete runs. Its progress has to be stored.
-pub fn draft(state: State, class: MachineClass, portions: Portions) -> Draft {
-  start = state.progress.get(class) else panic("a class is cleared before it's drafted")
+// Takes the tracks through the class's next complete runs, or returns none if they have to be
+// cleared first.
+pub fn draft(state: State, class: MachineClass, floor: Floor, portions: Portions) -> Draft? {
+  start = try progress_at(state, class, floor)
   var end = copy start, revisions = List<(RunId, Int)>()
   var changed = Map<Name, Track>(), shards_read = 0
-  while shards_read < portions.shards and changed.size <= portions.tracks {
+  while shards_read < portions.shards {
     (id, run) = next_complete(state.runs, class, end.through) else break
     counted = results_of(state, id)
-    if counted is not none { end.latest_run_id = id }
-
-    // An acceptance stands even if its run no longer has the benchmark, or is over the limit.
-    (timed, accepted) = (counted else Results(), acceptances.times_at(state, id))
-    for name in timed.keys() + accepted.keys().filter(name => not timed.has(name)) {
-      was = changed.get(name) else state.tracks.get((class, name))
-
-      // An earlier draft may have been saved in part.
-      if was is some(track) and track.latest.run >= run.start_order { continue }
-      changed[name] = tracks.advance(
-        was,
-        run.start_order,
-        accepted.get(name),
-        timed.get(name),
-        start.floor,
-      ) else panic("a benchmark that's timed or accepted has a track")
+    if counted is some(timed) {
+      track_count = changed.size + timed.count((name, _) => not changed.has(name))
+      if track_count > portions.tracks and not revisions.is_empty() { break }
+      end.latest_run_id = id
     }
 
+    add_run(edit changed, state, id, run, counted else Results(), floor)
     end.through = run.start_order
     end.reach = max(end.reach, run.start_order)
     revisions.push((id, run.revision))
@@ -115,10 +106,48 @@ pub fn draft(state: State, class: MachineClass, portions: Portions) -> Draft {
   Draft { class, from: start.through, revisions, end, batches: in_batches(changed, portions.batch) }
 }
 
+// Takes the tracks through one run. Those that aren't in `changed` are as they're stored.
+fn add_run(
+  edit changed: Map<Name, Track>,
+  state: State,
+  id: RunId,
+  run: Run,
+  timed: Results,
+  floor: Floor,
+) {
+  accepted = acceptances.times_at(state, id)
+  for name, timings in timed {
+    advance(edit changed, state, run, name, accepted.get(name), timings, floor)
+  }
+
+  // An acceptance stands even if its run no longer has the benchmark, or is over the limit.
+  for name, time in accepted {
+    if not timed.has(name) { advance(edit changed, state, run, name, time, none, floor) }
+  }
+}
+
+fn advance(
+  edit changed: Map<Name, Track>,
+  state: State,
+  run: Run,
+  name: Name,
+  accepted: Timing?,
+  now: Timings?,
+  floor: Floor,
+) {
+  was = changed.get(name) else state.tracks.get((run.machine_class, name))
+
+  // An earlier draft may have been saved in part.
+  if was is some(track) and track.latest.run >= run.start_order { return }
+  if tracks.advance(was, run.start_order, accepted, now, floor) is some(next) {
+    changed[name] = next
+  }
+}
+
 // There's always a last batch, even if it's empty, since saving that records the progress.
 fn in_batches(take changed: Map<Name, Track>, size: Count) -> List<List<(Name, Track)>> {
   var batches = List<List<(Name, Track)>>(), batch = List<(Name, Track)>()
-  for name, track in changed {
+  for name, track in take changed {
     if batch.size == size { batches.push(replace(edit batch, [])) }
     batch.push((name, track))
   }

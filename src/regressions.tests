@@ -20,16 +20,19 @@ fn upload(
 
 const small = Portions { batch: 2 }
 
+fn draft_of(state: State, portions: Portions = small) -> Draft {
+  draft(state, "arm", floor: 2, portions) else panic("the class has been cleared")
+}
+
 // Does what the background would, and returns the ids of the runs that it read.
 fn catch_up(edit state: State, floor: Floor = 2) -> List<RunId> {
   var read_ids = List<RunId>()
   while is_behind(state, "arm", floor) {
-    if progress_at(state, "arm", floor) is none {
-      clear(edit state, "arm", floor, small)
-    } else {
-      made = draft(state, "arm", small)
+    if draft(state, "arm", floor, small) is some(made) {
       for (id, _) in made.revisions { read_ids.push(id) }
       for batch in 0..made.batch_count() { expect save(edit state, made, batch) }
+    } else {
+      clear(edit state, "arm", floor, small)
     }
   }
 
@@ -88,7 +91,7 @@ test "a draft is dropped if one of its runs, or an earlier one, changes meanwhil
   var state = after_first_run()
   upload(edit state, "r2", 130, shard_count: 2)
   upload(edit state, "r3", 130)
-  overtaken = draft(state, "arm", small)
+  overtaken = draft_of(state)
   saved = each(0, 1)
   for batch in 0..saved { expect save(edit state, overtaken, batch) }
 
@@ -106,7 +109,7 @@ test "a draft is dropped if one of its runs, or an earlier one, changes meanwhil
 test "a draft is still saved if a later run arrives meanwhile" {
   var state = after_first_run()
   upload(edit state, "r2", 130)
-  made = draft(state, "arm", small)
+  made = draft_of(state)
   upload(edit state, "r3", 140)
   expect save(edit state, made, 0) and save(edit state, made, 1)
   expect catch_up(edit state) == ["r3"]
@@ -115,8 +118,8 @@ test "a draft is still saved if a later run arrives meanwhile" {
 test "a shorter draft doesn't forget how far an earlier one's tracks got" {
   var state = after_first_run()
   for id in ["r2", "r3"] { upload(edit state, id, 130) }
-  expect save(edit state, draft(state, "arm", small), 0)
-  expect save(edit state, draft(state, "arm", Portions { shards: 1 }), 0)
+  expect save(edit state, draft_of(state), 0)
+  expect save(edit state, draft_of(state, Portions { shards: 1 }), 0)
 
   upload(edit state, "r3", 100, attempt: 2)
   _ = catch_up(edit state)
@@ -126,7 +129,7 @@ test "a shorter draft doesn't forget how far an earlier one's tracks got" {
 test "after a draft was saved in part, no run counts twice and no earlier run is read" {
   var state = after_first_run()
   for id in ["r2", "r3"] { upload(edit state, id, 50) }
-  expect save(edit state, draft(state, "arm", small), 0)
+  expect save(edit state, draft_of(state), 0)
 
   expect catch_up(edit state) == ["r2", "r3"]
   expect track_of_each(state).reference == Mark { run: 1, time: 100 }

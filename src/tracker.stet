@@ -43,20 +43,20 @@ pub fn enqueue(class: MachineClass) {
 // Does one portion of the class's work, and leaves the rest until other classes have had a turn.
 fn take_turn(class: MachineClass, floor: Floor, portions: Portions) {
   Waiting.remove(class)  // This comes first, since the turn may not see a later upload.
-  snapshot = database.state()
-  if not regressions.is_behind(snapshot, class, floor) { return }
+  if not regressions.is_behind(database.state(), class, floor) { return }
 
-  if regressions.progress_at(snapshot, class, floor) is none {
-    database.change(rules.no_caller(), (state, _) => {
-      regressions.clear(edit state, class, floor, portions)
-    })
-  } else {
-    draft = store.read_state(snapshot, state => regressions.draft(state, class, portions))
+  drafted =
+    store.read_state(database.state(), state => regressions.draft(state, class, floor, portions))
+  if drafted is some(draft) {
     for batch in 0..draft.batch_count() {
       is_saved =
         database.change(rules.no_caller(), (state, _) => regressions.save(edit state, draft, batch))
       if not is_saved { break }
     }
+  } else {
+    database.change(rules.no_caller(), (state, _) => {
+      regressions.clear(edit state, class, floor, portions)
+    })
   }
 
   enqueue(class)
