@@ -1,11 +1,12 @@
 // The routes for a machine class's open regressions, and for accepting them.
 import error
 import json { Json }
+import system
 import server/http { Request, Response, Staff }
 import server/verbs { Verbs }
 import ./acceptances
 import ./access { Viewer }
-import ./listing
+import ./listing { list_view }
 import ./state { database, Acceptance, Accepted, MachineClass, Reason, RunId, State }
 import ./tracker
 import ./verdicts { Floor }
@@ -16,27 +17,35 @@ const max_accepted = 1_000
 const max_acceptance_bytes = 4 << 20
 
 pub fn add_routes(edit router: http.Router<Text>, floor: Floor) {
-  router.with(http.Options { caller_kinds: ["_", "team_key"] }, group => {
+  // Nothing limits how long the two lists get, so they may use what memory the server has.
+  router.with(http.Options { caller_kinds: ["_", "team_key"], memory: system.no_limit }, group => {
     group.read(
       "GET /classes/:machine_class/regressions",
       (_: Viewer, request: Request, machine_class: MachineClass) => {
-        database.read(
-          request,
-          state => http.json_of(200, listing.list_view(state, machine_class, floor)),
-        )
+        database.read(request, state => http.json_of(200, list_view(state, machine_class, floor)))
       },
     )
 
     group.read("GET /classes/:machine_class/acceptances", list_acceptances)
+  })
+
+  // These let keys get as far as the check for the admin, so that they're refused with 403.
+  options = http.Options { caller_kinds: ["_", "team_key"], max_body: max_acceptance_bytes }
+  router.with(options, group => {
     group.write("DELETE /classes/:machine_class/acceptances/:id", undo)
-    group.with(
-      http.Options { max_body: max_acceptance_bytes },
-      large => large.write(
-        "POST /classes/:machine_class/acceptances",
-        (admin: Staff<Text>, request: Request, machine_class: MachineClass, new: NewAcceptance) => {
-          accept(admin, request, machine_class, new, floor)
-        },
-      ),
+    group.write(
+      "POST /classes/:machine_class/acceptances",
+      (
+        admin: Staff<Text>,
+        request: Request,
+        machine_class: MachineClass,
+        raw: http.Later<json.Doc>,
+        body: http.Later<NewAcceptance>,
+      ) => {
+        new = body.read()
+        check_times_are_numbers(raw.read())
+        accept(admin, request, machine_class, new, floor)
+      },
     )
   })
 }
@@ -47,6 +56,11 @@ type AcceptedList = List<Accepted>
 
 data NewAcceptance is Json { reason: Reason, regressions: AcceptedList }
 data Receipt is Json { id: Text }
+
+// A Decimal would also be read from a string.
+fn check_times_are_numbers(body: json.Doc) {
+  for entry in body.at("regressions").items() { _ = entry.at("time_ns").float() }
+}
 
 fn accept(
   admin: Staff<Text>,

@@ -306,6 +306,7 @@ test "an acceptance needs a reason and 1 to 1,000 different benchmarks, and noth
       ("130", "-1"),
       ("130", "130.0001"),
       ("130", "null"),
+      ("130", `"130"`),
       ("130", `130,"reference_ns":100`),
       (`,"time_ns":130`, ""),
       ("b0", ""),
