@@ -1,11 +1,27 @@
 // Accepting regressions that were meant, and undoing that.
-import ./regressions { is_behind, progress_at }
+import ./regressions { is_behind, is_caught_up }
 import ./results { Name, Timing }
 import ./state { Acceptance, Accepted, MachineClass, RunId, State }
 import ./tracks { Mark, Track }
 import ./verdicts { Floor }
 
 pub type Refusal = comparing | not_open
+
+// Whether the benchmark is open, and this is its latest run and time.
+spec fn is_listed(state: State, class: MachineClass, accepted: Accepted) -> Bool {
+  state.tracks.row((class, accepted.benchmark)) is some(track)
+    and track.open_since is not none
+    and track.latest.time == accepted.time_ns
+    and state.runs.row(accepted.run_id)?.start_order == track.latest.run
+}
+
+spec fn has_same_verdicts(after: State, before: State) -> Bool {
+  identical(after.runs, before.runs)
+    and identical(after.shards, before.shards)
+    and identical(after.comparisons, before.comparisons)
+    and identical(after.verdicts, before.verdicts)
+    and identical(after.due, before.due)
+}
 
 // Stores the acceptance if each of its regressions is on the class's current list.
 pub fn accept(
@@ -15,20 +31,38 @@ pub fn accept(
   acceptance: Acceptance,
   floor: Floor,
 ) {
+  claim if succeeds {
+    is_caught_up(old state, class, floor)
+      and (every accepted in acceptance.regressions { is_listed(old state, class, accepted) })
+      and identical(state.acceptances.row((class, id)), some(acceptance))
+  }
+
+  claim if is_caught_up(old state, class, floor)
+      and every accepted in acceptance.regressions { is_listed(old state, class, accepted) } {
+    succeeds
+  }
+
+  claim if fails { identical(state, old state) }
+  claim has_same_verdicts(state, old state)
+
   if is_behind(state, class, floor) { fail Refusal.comparing }
+
+  var marks = Map<Name, Mark>()
+  for at, accepted in acceptance.regressions {
+    invariant every i in 0..at { is_listed(state, class, acceptance.regressions[i]) }
+
+    marks[accepted.benchmark] = listed_mark(state, class, accepted) else fail Refusal.not_open
+  }
 
   // No later run has timed a listed benchmark, and its own run took just the accepted time. So its
   // track starts again from there, and no run has to be read.
-  for accepted in acceptance.regressions {
-    mark = listed_mark(state, class, accepted) else fail Refusal.not_open
-    state.tracks.put((class, accepted.benchmark), Track.starting_at(mark))
-  }
-
+  for name, mark in marks { state.tracks.put((class, name), Track.starting_at(mark)) }
   state.acceptances.insert((class, id), acceptance)
 }
 
-// Returns the benchmark's latest time, if it's open and that's the one that was accepted.
 fn listed_mark(state: State, class: MachineClass, accepted: Accepted) -> Mark? {
+  claim (result is not none) == is_listed(state, class, accepted)
+
   track = try state.tracks.get((class, accepted.benchmark))
   run = try state.runs.get(accepted.run_id)
   seen = Mark { run: run.start_order, time: accepted.time_ns }
@@ -37,6 +71,11 @@ fn listed_mark(state: State, class: MachineClass, accepted: Accepted) -> Mark? {
 
 // Returns false if the class has no such acceptance.
 pub fn undo(edit state: State, class: MachineClass, id: Text) -> Bool {
+  claim result == ((old state).acceptances.row((class, id)) is not none)
+  claim state.acceptances.row((class, id)) is none
+  claim state.acceptances.differs_only_at((old state).acceptances, (class, id))
+  claim has_same_verdicts(state, old state)
+
   if not state.acceptances.has((class, id)) { return false }
   state.acceptances.remove((class, id))
   state.progress.remove(class)

@@ -1,7 +1,7 @@
 // A class's open regressions, as they're shown.
 import error
 import json { Json }
-import ./regressions
+import ./regressions { is_caught_up }
 import ./results { Name, Timing }
 import ./state { MachineClass, RunId, State }
 import ./tracks { Track }
@@ -19,6 +19,10 @@ pub data RegressionView is Json {
 pub data ListView is Json { run_id: RunId, floor_percent: Floor, regressions: List<RegressionView> }
 
 pub fn list_view(state: State, class: MachineClass, floor: Floor) -> ListView {
+  claim if succeeds {
+    is_caught_up(state, class, floor) and result.floor_percent == floor
+  }
+
   if regressions.is_behind(state, class, floor) { fail comparing() }
   run_id = error.found(regressions.progress_at(state, class, floor)?.latest_run_id)
 

@@ -7,7 +7,7 @@
 // Only one task may call `clear`, `draft` and `save`, since a draft builds on the tracks that it
 // read.
 import ./acceptances
-import ./baselines { next_complete }
+import ./baselines { is_complete_after, next_complete }
 import ./pooling { results_of }
 import ./results { Name, Results, Timing, Timings }
 import ./state { MachineClass, Progress, Run, RunId, State }
@@ -33,8 +33,22 @@ pub fn progress_at(state: State, class: MachineClass, floor: Floor) -> Progress?
   if progress.floor == floor { progress } else { none }
 }
 
-// Whether the class has a complete run that its tracks haven't been through, at this floor.
+// Whether the class's tracks have been through each of its complete runs, at this floor.
+pub spec fn is_caught_up(state: State, class: MachineClass, floor: Floor) -> Bool {
+  through = if state.progress.row(class) is some(done) and done.floor == floor {
+    done.through
+  } else {
+    0
+  }
+
+  every id: RunId {
+    not (state.runs.row(id) is some(run) and is_complete_after(run, class, through))
+  }
+}
+
 pub fn is_behind(state: State, class: MachineClass, floor: Floor) -> Bool {
+  claim result == not is_caught_up(state, class, floor)
+
   next_complete(state.runs, class, progress_at(state, class, floor)?.through else 0) is not none
 }
 
@@ -96,9 +110,15 @@ pub fn draft(state: State, class: MachineClass, floor: Floor, portions: Portions
       end.latest_run_id = id
     }
 
-    add_run(edit changed, state, id, run, counted else Results(), floor)
-    end.through = run.start_order
-    end.reach = max(end.reach, run.start_order)
+    add_run(
+      edit changed,
+      state,
+      run,
+      acceptances.times_at(state, id),
+      counted else Results(),
+      floor,
+    )
+    end = Progress { ..end, through: run.start_order, reach: max(end.reach, run.start_order) }
     revisions.push((id, run.revision))
     shards_read += run.shard_count()
   }
@@ -106,22 +126,56 @@ pub fn draft(state: State, class: MachineClass, floor: Floor, portions: Portions
   Draft { class, from: start.through, revisions, end, batches: in_batches(changed, portions.batch) }
 }
 
+spec fn track_in(changed: Map<Name, Track>, state: State, run: Run, name: Name) -> Track? {
+  changed.get(name) else state.tracks.row((run.machine_class, name))
+}
+
+spec fn after_run(was: Track?, run: Run, accepted: Timing?, now: Timings?, floor: Floor) -> Track? {
+  if was is some(track) and track.latest.run >= run.start_order { return was }
+  tracks.advance(was, run.start_order, accepted, now, floor)
+}
+
 // Takes the tracks through one run. Those that aren't in `changed` are as they're stored.
 fn add_run(
   edit changed: Map<Name, Track>,
   state: State,
-  id: RunId,
   run: Run,
+  accepted: Map<Name, Timing>,
   timed: Results,
   floor: Floor,
 ) {
-  accepted = acceptances.times_at(state, id)
+  claim every name: Name {
+    was = track_in(old changed, state, run, name)
+    track_in(changed, state, run, name)
+      == after_run(was, run, accepted.get(name), timed.get(name), floor)
+  }
+
   for name, timings in timed {
+    invariant every other: Name {
+      was = track_in(old changed, state, run, other)
+      track_in(changed, state, run, other)
+        == if timed.has(other) and not _rest.has(other) {
+          after_run(was, run, accepted.get(other), timed.get(other), floor)
+        } else {
+          was
+        }
+    }
+
     advance(edit changed, state, run, name, accepted.get(name), timings, floor)
   }
 
   // An acceptance stands even if its run no longer has the benchmark, or is over the limit.
   for name, time in accepted {
+    invariant every other: Name {
+      was = track_in(old changed, state, run, other)
+      track_in(changed, state, run, other)
+        == if timed.has(other) or not _rest.has(other) {
+          after_run(was, run, accepted.get(other), timed.get(other), floor)
+        } else {
+          was
+        }
+    }
+
     if not timed.has(name) { advance(edit changed, state, run, name, time, none, floor) }
   }
 }

@@ -77,6 +77,15 @@ pub fn receive(edit state: State, upload: Upload, now: Moment) -> (Outcome, List
     }
   }
 
+  // Once a complete run has changed, its class's tracks never count as having been through it.
+  claim if succeeds
+      and result.0 is :stored
+      and state.runs.row(upload.run_id) is some(run)
+      and run.is_complete()
+      and state.progress.row(run.machine_class) is some(progress) {
+    progress.through < run.start_order
+  }
+
   outcome = accept(edit state, upload, now)
   if outcome is not :stored { return (outcome, []) }
   regressions.note_upload(edit state, upload.run_id)
