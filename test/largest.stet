@@ -1,5 +1,6 @@
 // Sends the built server the largest uploads and runs that it allows, over real sockets, and checks
 // that what it stored survives a kill.
+import error
 import exec
 import json { Json }
 import multipart
@@ -16,6 +17,10 @@ data Verdict is Json { benchmark: Text }
 data Verdicts is Json { verdicts: List<Verdict> }
 data Time is Json {}
 data Shard is Json { results: Map<Text, Time> }
+data Regression is Json { benchmark: Text, since_run_id: Text, reference_run_id: Text }
+data Regressions is Json { run_id: Text, regressions: List<Regression> }
+data Acceptance is Json { id: Text }
+data Acceptances is Json { acceptances: List<Acceptance> }
 
 const max_benchmarks = 50_000
 const max_shards = 1_000
@@ -47,10 +52,18 @@ fn rows(from: Int, to: Int, time: Int) -> Text {
   text
 }
 
-fn upload(machine: web.Client, run_id: Str, shard: Int, count: Int, attempt: Int, file: Str) {
+fn upload(
+  machine: web.Client,
+  run_id: Str,
+  shard: Int,
+  count: Int,
+  attempt: Int,
+  file: Str,
+  class: Str = "arm",
+) {
   form = multipart.encode([
     :field("run_id", run_id),
-    :field("machine_class", "arm"),
+    :field("machine_class", class),
     :field("shard", "{shard}"),
     :field("shard_count", "{count}"),
     :field("attempt", "{attempt}"),
@@ -72,6 +85,75 @@ fn flagged_count(admin: web.Client, run_id: Str) -> Int {
   }
 
   panic("the run wasn't compared")
+}
+
+// Waits until the class's list is up to date.
+fn list_of(admin: web.Client, class: Str) -> Regressions {
+  for _ in 0..30_000 {
+    return get<Regressions>(admin, "/classes/{class}/regressions") catch error.Error(e) {
+      if not "{e.detail()}".contains("409") { fail e }
+      _ = tasks.sleep(10ms)
+      continue
+    }
+  }
+
+  panic("the list wasn't brought up to date")
+}
+
+// Returns the text as JSON, with each character in the longest way that it can be written.
+fn escaped(text: Str) -> Text {
+  "\"{text.bytes.map(byte => "\\u{Int(byte).hex(4)}").join("")}\""
+}
+
+// Every benchmark of the largest run opens, under the longest names, and the most are accepted.
+fn accept_the_most(admin: web.Client, machine: web.Client) {
+  (class, first, second) = ("c".repeat(128), "1".repeat(128), "2".repeat(128))
+  upload(machine, first, 1, 1, 1, header + rows(0, max_benchmarks, 100), class)
+  upload(machine, second, 1, 1, 1, header + rows(0, max_benchmarks, 200), class)
+  open = list_of(admin, class).regressions
+  if open.size != max_benchmarks { panic("every benchmark is open") }
+
+  entry = `{"benchmark":NAME,"run_id":RUN,"time_ns":200.000}`.replace("RUN", escaped(second))
+  entries = open[..1_000].map(it => entry.replace("NAME", escaped(it.benchmark)))
+  body = `{"reason":WHY,"regressions":[ALL]}`.replace("WHY", escaped("r".repeat(500)))
+  path: Url = "/classes/{class}/acceptances"
+  id = admin.post_json<Acceptance>(path, body.replace("ALL", entries.join(","))).id
+  if list_of(admin, class).regressions.size != max_benchmarks - 1_000 { panic("1,000 are closed") }
+  if get<Acceptances>(admin, path).acceptances.size != 1 { panic("the acceptance is listed") }
+
+  _ = admin.request("/classes/{class}/acceptances/{id}", web.Request { method: "DELETE" })
+  if list_of(admin, class).regressions.size != max_benchmarks { panic("it was undone") }
+}
+
+// Uploads a night of 5,000 benchmarks, one of which takes this long, and logs when the list has it.
+fn upload_night(
+  admin: web.Client,
+  machine: web.Client,
+  night: Int,
+  attempt: Int,
+  time: Int,
+) -> Regressions {
+  file = header + rows(0, 1, time) + rows(1, 5_000, 100 + night % 2)
+  began = Clock.monotonic()
+  upload(machine, "night-{night}", 1, 1, attempt, file, class: "nightly")
+  list = list_of(admin, "nightly")
+  if night is 1 | 2 | 365 {
+    Log.line("attempt {attempt} of night {night} was listed after {Clock.monotonic() - began}")
+  }
+
+  list
+}
+
+// slow/largest.sh has a year of nights, and README.md gives the times that it logs.
+fn retry_the_first_night(admin: web.Client, machine: web.Client) {
+  count = settings.int("NIGHTS", 4, 365) else 30
+  for night in 1..=count {
+    list = upload_night(admin, machine, night, 1, if night == 1 { 200 } else { 100 })
+    if list.run_id != "night-{night}" or not list.regressions.is_empty() { panic("nothing slowed") }
+  }
+
+  [open] = upload_night(admin, machine, 1, 2, 50).regressions else panic("one benchmark slowed")
+  if open.since_run_id != "night-2" { panic("it has been slow since the second night") }
 }
 
 fn main() {
@@ -115,6 +197,11 @@ fn main() {
   }
 
   if flagged_count(admin, "slower") != max_benchmarks { panic("every benchmark slowed") }
+
+  if list_of(admin, "arm").run_id != "slower" { panic("the list is of the latest run") }
+
+  accept_the_most(admin, machine)
+  retry_the_first_night(admin, machine)
 
   // On Windows, :term is a kill.
   stopped = exec.stop(server, :term, 10s)
