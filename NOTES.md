@@ -78,3 +78,5 @@ None.
 - A class with no run that counts has no list, so accepting gets 409 `not_open`. Listing its
   acceptances works, even if the class is unknown.
 - An acceptance's id only works under its own class. An undone one is no longer listed.
+- An acceptance's `time_ns` has to be a JSON number, and an unknown field gets 400. A body of over
+  4 MiB, which no acceptance needs, gets 413.
