@@ -1,30 +1,36 @@
 # Notes
 
 ## Open questions about the spec
-None.
+- Should withdrawing a run also set aside the acceptances that name it? The ticket doesn't say, so they
+  stand, as they do for a run that goes over the limit, and rules 11 and 12 hold as they did. So a time
+  that was accepted from a bad run stays the reference until the admin undoes that acceptance.
 
 ## What must always hold
 1. The result that's kept for a shard is the one from its highest attempt, whatever order the
    uploads came in.
 2. A run is never compared while one of its shards is missing.
-3. A run is compared with the most recent complete run of its machine class that started before it,
-   and never with any other.
+3. A run is compared with the most recent complete run of its machine class that started before it
+   and isn't withdrawn, and never with any other.
 4. A benchmark is flagged only if it slowed by more than its own spread and the lab's floor.
-5. The dashboard never gets verdicts that a later upload has made out of date.
+5. The dashboard never gets verdicts that a later upload, withdrawal or restoring has made out of date.
 6. An upload that was acknowledged is never lost, and every complete run gets its verdicts, even
-   after a crash, unless it or its baseline has over 50,000 different benchmarks, whatever order the
-   uploads came in.
+   after a crash, unless it's withdrawn or it or its baseline has over 50,000 different benchmarks,
+   whatever order the uploads came in.
 7. Only the lab's machines can upload, and only its dashboard and its admin can read.
 8. Once an admin is shut out, no password or session of theirs ever works again, and a start never
    shuts out the last admin.
 9. No file that ends inside a line is ever stored.
-10. The list of open regressions that's shown is always the one that the stored shards, acceptances
-    and floor give now, even after a crash.
+10. The list of open regressions that's shown is always the one that the stored shards, withdrawals,
+    acceptances and floor give now, even after a crash.
 11. An acceptance never excuses more than the admin saw: a benchmark that's slower than the accepted
     time by more than the band is open again.
 12. Only the admin accepts a regression or undoes that. No acknowledged acceptance or undoing is
     lost, and neither changes a verdict.
 13. A new latest run costs no more as its class's history grows.
+14. A withdrawn run has no verdicts, is no run's baseline, and its timings don't count toward its
+    class's list of regressions. No upload brings it back.
+15. Only the admin withdraws or restores a run. No acknowledged withdrawal or restoring is lost, even
+    after a crash, and neither ever removes or changes a shard.
 
 ## Other rules
 - A run starts when its first shard is stored, so runs that overlap can swap.
@@ -35,7 +41,8 @@ None.
   complete after a later one. The runs that this affects are compared again.
 - If one attempt arrives twice with different results, the first stays and the second is refused. So
   a machine may confirm an exact guess at a shard's results, by getting `repeated`.
-- A run that's over the limit is never skipped as a baseline, so the run after it is `over_limit` too.
+- A run that's over the limit isn't skipped as a baseline unless it's withdrawn, so the run after it
+  is `over_limit` too.
 - A run's first stored shard fixes its machine class and count of shards. Run ids are case-sensitive,
   and one id can't be used on two classes.
 - An upload that's refused changes nothing, and doesn't count as an attempt that was seen. One bad
@@ -46,10 +53,11 @@ None.
 - Benchmark names are compared byte for byte, so a space before or after one makes it another.
 - If several shards of a run time the same benchmark, all of their timings count.
 - Names in a replaced attempt don't count toward the limit. Once a run has been found to be over it,
-  it isn't compared again until an upload changes it or its baseline.
+  it isn't compared again until an upload, a withdrawal or a restoring changes it or its baseline.
 - The first complete run of a class has no baseline, so all of its benchmarks are `added`.
 - A new floor applies to comparisons made from then on, including those that were still due at the
-  restart and those that a late upload causes. Each comparison shows the floor that it used.
+  restart and those that a late upload, a withdrawal or a restoring causes. Each comparison shows the
+  floor that it used.
 - Any machine's key may upload any shard of any run. A key works until it's revoked.
 - An upload whose key is revoked while it's arriving stores nothing. It gets 401, or 504 `unsure` if
   the server cut it off first, which it does within 30 s. Sending it again gets 401.
@@ -62,7 +70,8 @@ None.
 - No run can be removed, even one that never becomes complete. A run that's spoiled, as by a first
   shard with the wrong class or count, or by the largest attempt number, is sent again under a new id.
 - A class's list of regressions comes from its complete runs in order of start, without any that
-  itself has over 50,000 names. A run that's `over_limit` only because of its baseline counts.
+  is withdrawn or itself has over 50,000 names. A run that's `over_limit` only because of its baseline
+  counts.
 - A benchmark's reference begins as its time in the first run that has it. The floor is the one set
   now, in percent of the reference, and the band is the larger of that and the spread in the run at
   hand. The reference's own spread doesn't count.
@@ -73,10 +82,17 @@ None.
 - A run that lacks a benchmark changes nothing for it, and doesn't break a row. So one that's open
   and is never timed again stays on the list until it's accepted.
 - An acceptance takes effect just before the run that it names is judged: the benchmark closes, its
-  count restarts, and the accepted time is its reference. That stands whatever a retry does to that
-  run or to earlier ones. Of two acceptances of a benchmark at one run, the later wins.
+  count restarts, and the accepted time is its reference. That stands whatever a retry or a withdrawal
+  does to that run or to earlier ones, so the list may give a withdrawn run as a `reference_run_id`. Of
+  two acceptances of a benchmark at one run, the later wins.
 - A class with no run that counts has no list, so accepting gets 409 `not_open`. Listing its
   acceptances works, even if the class is unknown.
 - An acceptance's id only works under its own class. An undone one is no longer listed.
 - An acceptance's `time_ns` has to be a JSON number, and an unknown field gets 400. A body of over
   4 MiB, which no acceptance needs, gets 413.
+- Withdrawing or restoring a complete run has the next run compared again, and a restored run is
+  compared afresh too. Replacing a reason, or uploading to a withdrawn run, has nothing compared again.
+- A withdrawn run that lacks shards is `withdrawn`, not `incomplete`, and still shows which it lacks.
+- A restored run's reason isn't kept.
+- A withdrawal with an unknown field gets 400, and a bad body gets 400 even if the run is unknown. A
+  body of over 64 KiB, which no reason needs, gets 413.
