@@ -12,7 +12,7 @@ import ./verdicts { Floor, Verdicts }
 // Whether this is the basis that the spec asks for.
 pub spec fn is_sound(basis: Basis, runs: Runs, id: RunId) -> Bool {
   runs.row(id) is some(run)
-    and run.is_complete()
+    and run.is_comparable()
     and basis.revision == run.revision
     and if basis.baseline is some(used) {
       runs.row(used.run_id) is some(baseline)
@@ -30,19 +30,19 @@ pub spec fn is_sound(basis: Basis, runs: Runs, id: RunId) -> Bool {
     }
 }
 
-// Returns what a comparison of this run has to be based on now, or none if it isn't complete.
+// Returns what a comparison of this run has to be based on now, or none if it isn't comparable.
 pub fn basis_of(runs: Runs, id: RunId) -> Basis? {
-  claim (result is not none) == (runs.row(id) is some(run) and run.is_complete())
+  claim (result is not none) == (runs.row(id) is some(run) and run.is_comparable())
   claim if result is some(basis) { is_sound(basis, runs, id) }
 
   run = try runs.get(id)
-  if not run.is_complete() { return none }
+  if not run.is_comparable() { return none }
   (run_id, baseline) = baseline_of(runs, run)
     else return Basis { revision: run.revision, baseline: none }
   Basis { revision: run.revision, baseline: Baseline { run_id, revision: baseline.revision } }
 }
 
-// Returns the run's comparison, unless it has none yet or an upload has made it out of date.
+// Returns the run's comparison, unless it has none yet or that is out of date.
 pub fn current(state: State, id: RunId) -> Comparison? {
   claim if result is some(comparison) {
     identical(state.comparisons.row(id), result) and is_sound(comparison.basis, state.runs, id)
@@ -58,27 +58,27 @@ pub fn current(state: State, id: RunId) -> Comparison? {
   if basis_of(state.runs, id) == comparison.basis { comparison } else { none }
 }
 
-// Whether the run is compared or due if it's complete, and isn't due if it's not.
+// Whether the run is compared or due if it's comparable, and isn't due if it's not.
 pub fn is_accounted_for(state: State, id: RunId) -> Bool {
   claim if is_valid(state) { result }
-  claim if result and state.runs.row(id) is some(run) and run.is_complete() {
+  claim if result and state.runs.row(id) is some(run) and run.is_comparable() {
     state.due.row(id) is not none
       or (state.comparisons.row(id) is some(saved) and is_sound(saved.basis, state.runs, id))
   }
 
   claim if result and state.due.row(id) is not none {
-    state.runs.row(id) is some(run) and run.is_complete()
+    state.runs.row(id) is some(run) and run.is_comparable()
   }
 
-  if state.runs.get(id) is some(run) and run.is_complete() {
+  if state.runs.get(id) is some(run) and run.is_comparable() {
     state.due.has(id) or current(state, id) is not none
   } else {
     not state.due.has(id)
   }
 }
 
-// Call this once a shard of the run has been stored. It marks the runs whose verdicts that can
-// change, and returns them.
+// Call this once the run has had a shard stored, or has been restored. It marks the runs whose
+// verdicts that can change, and returns them.
 pub fn mark_due(edit state: State, id: RunId, now: Moment) -> List<RunId> {
   // The runs that are returned become due, and no run stops being due.
   claim every other_id: RunId {
@@ -86,10 +86,10 @@ pub fn mark_due(edit state: State, id: RunId, now: Moment) -> List<RunId> {
       == ((old state).due.row(other_id) is not none or result.has(other_id))
   }
 
-  claim every due_id in result { state.runs.row(due_id) is some(run) and run.is_complete() }
+  claim every due_id in result { state.runs.row(due_id) is some(run) and run.is_comparable() }
 
-  // A complete run is marked, and so is the first of the runs that it could be a baseline for.
-  claim if state.runs.row(id) is some(run) and run.is_complete() {
+  // A comparable run is marked, and so is the first of the runs that it could be a baseline for.
+  claim if state.runs.row(id) is some(run) and run.is_comparable() {
     result.has(id) and every later_id: RunId {
       if state.runs.row(later_id) is some(later) and may_succeed(later, run) {
         any due_id in result {
@@ -101,8 +101,8 @@ pub fn mark_due(edit state: State, id: RunId, now: Moment) -> List<RunId> {
     }
   }
 
-  run = state.runs.get(id) else panic("a stored shard has a run")
-  if not run.is_complete() { return [] }
+  run = state.runs.get(id) else panic("only a stored run changes")
+  if not run.is_comparable() { return [] }
 
   var affected: List<RunId> = [id]
   if successor_of(state.runs, run) is some(successor) { affected.push(successor) }
@@ -149,7 +149,7 @@ pub fn draft(state: State, id: RunId, floor: Floor) -> Draft? {
   }
 
   if not state.due.has(id) { return none }
-  basis = basis_of(state.runs, id) else panic("a run that's due is complete")
+  basis = basis_of(state.runs, id) else panic("a run that's due is comparable")
   judged = judge_shards(state, id, basis.baseline, floor)
   flagged_count = judged?.count((_, verdict) => verdict is :flagged(_)) else 0
   Draft { run_id: id, basis, floor, flagged_count, verdicts: judged }
@@ -173,7 +173,7 @@ pub spec fn is_saved(draft: Draft, state: State) -> Bool {
     and comparison.is_over_limit == (draft.verdicts is none)
 }
 
-// Saves the draft, unless an upload has made it out of date. The run then stays due.
+// Saves the draft, unless it's out of date. The run then stays due, if it's still comparable.
 pub fn save(edit state: State, finished: Draft, now: Moment) {
   claim if is_valid(old state) { is_valid(state) }
 

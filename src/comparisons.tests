@@ -1,6 +1,7 @@
 import ./results { Timing, Timings }
 import ./shards { Upload }
 import ./state { Attempt, ShardNumber }
+import ./withdrawals { restore, withdraw }
 
 const now = Moment.epoch()
 
@@ -86,6 +87,48 @@ test "a draft isn't saved if a retry arrives while it's being worked out" {
   upload(edit state, each("a", "b"), 1, 2, 150)
   save(edit state, overtaken, now)
   expect state.due.has("b") and not state.verdicts.has("b")
+}
+
+fn three_compared_runs() -> State {
+  var state = State.empty()
+  for id in ["a", "b", "c"] { upload_run(edit state, id, 100) }
+  compare_all(edit state)
+  state
+}
+
+test "a withdrawn run has no comparison and is no baseline, until it's restored" {
+  var state = three_compared_runs()
+  expect withdraw(edit state, "b", "hot", now) == ["c"]
+  expect current(state, "b") is none and current(state, "c") is none
+  compare_all(edit state)
+  expect current(state, "b") is none and current(state, "c")?.basis.baseline?.run_id == "a"
+
+  expect restore(edit state, "b", now) == ["b", "c"] and current(state, "c") is none
+  compare_all(edit state)
+  expect current(state, "b")?.basis.baseline?.run_id == "a"
+  expect current(state, "c")?.basis.baseline?.run_id == "b"
+}
+
+test "a retry reaches past a withdrawn run, and one of that run changes no comparison" {
+  var state = three_compared_runs()
+  _ = withdraw(edit state, "b", "hot", now)
+  compare_all(edit state)
+  upload_run(edit state, "b", 200, attempt: 2)
+  _ = withdraw(edit state, "b", "fan broke", now)
+  expect state.due.all().keys().is_empty() and current(state, "c") is not none
+
+  upload_run(edit state, "a", 50, attempt: 2)
+  expect state.due.all().keys() == ["a", "c"]
+}
+
+test "a draft isn't saved if its run or its baseline is withdrawn meanwhile" {
+  var state = State.empty()
+  upload_run(edit state, "a", 100)
+  upload_run(edit state, "b", 200)
+  overtaken = draft_of(state, "b")
+  _ = withdraw(edit state, each("a", "b"), "hot", now)
+  save(edit state, overtaken, now)
+  expect not state.verdicts.has("b")
 }
 
 // Uploads one of a run's two shards, which lists the benchmarks with these numbers.

@@ -65,9 +65,10 @@ pub fn classes_behind(state: State, floor: Floor) -> List<MachineClass> {
   behind
 }
 
-// Call this once a shard of the run has been stored.
-pub fn note_upload(edit state: State, id: RunId) {
-  run = state.runs.get(id) else panic("a stored shard has a run")
+// Call this once the run has been withdrawn or restored, or has had a shard stored while it isn't
+// withdrawn.
+pub fn note_change(edit state: State, id: RunId) {
+  run = state.runs.get(id) else panic("only a stored run changes")
   progress = state.progress.get(run.machine_class) else return
   if run.is_complete() and run.start_order <= progress.reach {
     state.progress.remove(run.machine_class)
@@ -103,7 +104,9 @@ pub fn draft(state: State, class: MachineClass, floor: Floor, portions: Portions
   var changed = Map<Name, Track>(), shards_read = 0
   while shards_read < portions.shards {
     (id, run) = next_complete(state.runs, class, end.through) else break
-    counted = results_of(state, id)
+
+    // A withdrawn run has no timings that count, but it's still visited for its acceptances.
+    counted = if run.is_withdrawn() { none } else { results_of(state, id) }
     if counted is some(timed) {
       track_count = changed.size + timed.count((name, _) => not changed.has(name))
       if track_count > portions.tracks and not revisions.is_empty() { break }
@@ -164,7 +167,8 @@ fn add_run(
     advance(edit changed, state, run, name, accepted.get(name), timings, floor)
   }
 
-  // An acceptance stands even if its run no longer has the benchmark, or is over the limit.
+  // An acceptance stands even if its run no longer has the benchmark, is over the limit or is
+  // withdrawn.
   for name, time in accepted {
     invariant every other: Name {
       was = track_in(old changed, state, run, other)
@@ -210,7 +214,7 @@ fn in_batches(take changed: Map<Name, Track>, size: Count) -> List<List<(Name, T
   batches
 }
 
-// Whether the draft's runs are still the class's next complete ones, with the same shards.
+// Whether the draft's runs are still the class's next complete ones, and haven't changed.
 fn Draft.is_current(self, state: State) -> Bool {
   if progress_at(state, @class, @end.floor)?.through != @from { return false }
 

@@ -2,6 +2,7 @@ import ./results { Results, Timing, Timings }
 import ./shards { Upload }
 import ./state { Attempt, ShardNumber }
 import ./tracks { Mark }
+import ./withdrawals { restore, withdraw }
 
 // Uploads a shard in which each of the benchmarks "a", "b" and "c" took this long.
 fn upload(
@@ -133,4 +134,32 @@ test "after a draft was saved in part, no run counts twice and no earlier run is
 
   expect catch_up(edit state) == ["r2", "r3"]
   expect track_of_each(state).reference == Mark { run: 1, time: 100 }
+}
+
+test "the tracks start over for a withdrawal or a restoring, but not for what comes between" {
+  var state = after_first_run()
+  upload(edit state, "r2", 130)
+  _ = catch_up(edit state)
+  _ = withdraw(edit state, "r2", "hot", Moment.epoch())
+  expect catch_up(edit state) == ["r1", "r2"] and track_of_each(state).open_since is none
+
+  _ = withdraw(edit state, "r2", "fan broke", Moment.epoch())
+  upload(edit state, "r2", 150, attempt: 2)
+  expect not is_behind(state, "arm", floor: 2)
+
+  _ = restore(edit state, "r2", Moment.epoch())
+  expect catch_up(edit state) == ["r1", "r2"]
+  expect track_of_each(state).latest == Mark { run: 2, time: 150 }
+}
+
+test "a draft is dropped if its run is withdrawn or restored meanwhile" {
+  var state = after_first_run()
+  upload(edit state, "r2", 130)
+  with_run = draft_of(state)
+  _ = withdraw(edit state, "r2", "hot", Moment.epoch())
+  expect not save(edit state, with_run, 0)
+
+  without_run = draft_of(state)
+  _ = restore(edit state, "r2", Moment.epoch())
+  expect not save(edit state, without_run, 0)
 }

@@ -77,18 +77,24 @@ pub fn receive(edit state: State, upload: Upload, now: Moment) -> (Outcome, List
     }
   }
 
-  // Once a complete run has changed, its class's tracks never count as having been through it.
+  // No upload withdraws a run or brings one back.
+  claim every id: RunId {
+    state.runs.row(id)?.withdrawal_reason == (old state).runs.row(id)?.withdrawal_reason
+  }
+
+  // Once a comparable run has changed, its class's tracks never count as having been through it.
   claim if succeeds
       and result.0 is :stored
       and state.runs.row(upload.run_id) is some(run)
-      and run.is_complete()
+      and run.is_comparable()
       and state.progress.row(run.machine_class) is some(progress) {
     progress.through < run.start_order
   }
 
   outcome = accept(edit state, upload, now)
-  if outcome is not :stored { return (outcome, []) }
-  regressions.note_upload(edit state, upload.run_id)
+  run = state.runs.get(upload.run_id) else panic("an accepted upload has a run")
+  if outcome is not :stored or run.is_withdrawn() { return (outcome, []) }
+  regressions.note_change(edit state, upload.run_id)
   (outcome, comparisons.mark_due(edit state, upload.run_id, now))
 }
 

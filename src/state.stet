@@ -19,6 +19,7 @@ pub type MachineClass = Text where is_identifier(it)
 pub type ShardNumber = Int where 1 <= it <= max_shards
 
 pub type Attempt = Int where 0 <= it
+pub type Reason = Text where 1 <= it.size <= 500
 
 const identifier_bytes =
   ascii_set_where(c => c is 'a'..='z' | 'A'..='Z' | '0'..='9' | '.' | '_' | '-' | ':')
@@ -34,7 +35,8 @@ pub data Run {
   start_order: Int,
   started_at: Moment,
   has_arrived: List<Bool>,  // for each shard, with shard 1 first
-  revision: Int = 0,        // goes up whenever one of its shards is stored
+  revision: Int = 0,  // goes up whenever one of its shards is stored, or it's withdrawn or restored
+  withdrawal_reason: Reason? = none,
 } where has_arrived.size <= max_shards
 
 pub Run is store.Row { removed = ["benchmark_count"] }
@@ -51,10 +53,20 @@ pub fn Run.is_complete(self) -> Bool {
   @has_arrived.all(it => it)
 }
 
+pub fn Run.is_withdrawn(self) -> Bool { @withdrawal_reason is not none }
+
+// Whether the run gets compared, and can be a baseline.
+pub fn Run.is_comparable(self) -> Bool {
+  claim result == (@is_complete() and @withdrawal_reason is none)
+
+  not @is_withdrawn() and @is_complete()
+}
+
 pub data RunIndexes {
   start: store.Index<Int>,
   class_and_start: store.Index<(MachineClass, Int)>,
-  complete: store.Index<(MachineClass, Int)>,  // the same keys, for complete runs alone
+  complete: store.Index<(MachineClass, Int)>,    // the same keys, for complete runs alone
+  comparable: store.Index<(MachineClass, Int)>,  // and for those of them that aren't withdrawn
 }
 
 pub RunIndexes is store.Indexes<RunId, Run> {
@@ -62,6 +74,7 @@ pub RunIndexes is store.Indexes<RunId, Run> {
     @start.add_unique(run.start_order)
     @class_and_start.add((run.machine_class, run.start_order))
     if run.is_complete() { @complete.add((run.machine_class, run.start_order)) }
+    if run.is_comparable() { @comparable.add((run.machine_class, run.start_order)) }
   }
 }
 
@@ -87,7 +100,7 @@ pub data Progress {
   floor: Floor,
   through: Int = 0,  // Every track has been through the complete runs up to this `start_order`.
   reach: Int = 0,  // Tracks are saved in batches, so some may have got as far as this.
-  latest_run_id: RunId? = none,  // the last run up to `through` that isn't over the limit
+  latest_run_id: RunId? = none,  // the last run up to `through` that counts toward the list
 } where through <= reach
 
 pub data TrackIndexes { open: store.Index<MachineClass> }
@@ -97,8 +110,6 @@ pub TrackIndexes is store.Indexes<(MachineClass, Name), Track> {
     if track.open_since is not none { @open.add(id.0) }
   }
 }
-
-pub type Reason = Text where 1 <= it.size <= 500
 
 // A regression as the list showed it to the admin.
 pub data Accepted is Json { benchmark: Name, run_id: RunId, time_ns: Timing }
@@ -239,19 +250,41 @@ pub State is saved_state.Stored {
     kept_revisions = tx.keeps_rule("storing a shard raises its run's revision", revisions_rise)
     proved require kept_revisions
 
+    // So an upload never brings a run back, and withdrawing or restoring one leaves its shards.
+    withdrawals_are_apart = shards.all_changes(before.shards, ((id, _), _, _) => {
+      runs.get(id)?.withdrawal_reason == before.runs.get(id)?.withdrawal_reason
+    })
+
+    kept_apart = tx.keeps_rule(
+      "no change touches both a run's shards and its withdrawal",
+      withdrawals_are_apart,
+    )
+
+    proved require kept_apart
+
+    withdrawals_revise = runs.all_changes(before.runs, (_, old_run, new_run) => {
+      was = old_run else return true
+      run = new_run else return true
+      run.is_withdrawn() == was.is_withdrawn() or run.revision > was.revision
+    })
+
+    kept_withdrawals =
+      tx.keeps_rule("withdrawing or restoring a run raises its revision", withdrawals_revise)
+    proved require kept_withdrawals
+
     comparisons_are_fair = comparisons.all_changes(before.comparisons, (id, _, new_comparison) => {
       comparison = new_comparison else return true
       run = runs.get(id) else return false
-      used = comparison.basis.baseline else return run.is_complete()
+      used = comparison.basis.baseline else return run.is_comparable()
       baseline = runs.get(used.run_id) else return false
-      run.is_complete()
-        and baseline.is_complete()
+      run.is_comparable()
+        and baseline.is_comparable()
         and baseline.machine_class == run.machine_class
         and baseline.start_order < run.start_order
     })
 
     kept_comparisons = tx.keeps_rule(
-      "only a complete run is compared, with an earlier complete run of its class",
+      "only a comparable run is compared, with an earlier comparable run of its class",
       comparisons_are_fair,
     )
 
@@ -278,12 +311,13 @@ pub State is saved_state.Stored {
         is_accounted_for(after, id) and is_accounted_for(after, next_id)
       })
 
-    tx.guard_rule("each complete run is compared or due, and no other is due", none_is_forgotten)
+    tx.guard_rule("each comparable run is compared or due, and no other is due", none_is_forgotten)
 
-    tracked_runs_are_fixed = runs.all_changes(before.runs, (_, _, new_run) => {
+    tracked_runs_are_fixed = runs.all_changes(before.runs, (_, old_run, new_run) => {
       run = new_run else return true
       done = progress.get(run.machine_class) else return true
-      not run.is_complete() or done.reach < run.start_order
+      stays_withdrawn = run.is_withdrawn() and old_run is some(was) and was.is_withdrawn()
+      not run.is_complete() or stays_withdrawn or done.reach < run.start_order
     })
 
     kept_tracks = tx.keeps_rule(

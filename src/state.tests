@@ -94,6 +94,40 @@ test "storing a shard raises its run's revision" {
   expect editing_run("b", run => { run.revision -= 1 }) == rule
 }
 
+// Withdraws or restores a run, without the rest of what has to go with that.
+fn set_reason(edit state: State, id: RunId, reason: Reason?) {
+  expect state.runs.update(id, run => {
+    run.withdrawal_reason = reason
+    run.revision += 1
+  })
+}
+
+fn once_b_is_withdrawn(make_edit: fn(edit State)) -> Text? {
+  refusal_after(state => set_reason(edit state, "b", "hot"), make_edit)
+}
+
+// Stores a retry of run "b", and gives it this reason.
+fn retry_b(edit state: State, reason: Reason?) {
+  state.shards.put(("b", 1), shard_of(attempt: 3))
+  set_reason(edit state, "b", reason)
+}
+
+test "no change touches both a run's shards and its withdrawal" {
+  rule = "no change touches both a run's shards and its withdrawal"
+  expect refusal_of(state => retry_b(edit state, "hot")) == rule
+  expect once_b_is_withdrawn(state => retry_b(edit state, "hot")) is none
+  expect once_b_is_withdrawn(state => retry_b(edit state, none)) == rule
+}
+
+test "withdrawing or restoring a run raises its revision" {
+  rule = "withdrawing or restoring a run raises its revision"
+  expect refusal_of(state => set_reason(edit state, "b", "hot")) is none
+  expect editing_run("b", run => { run.withdrawal_reason = "hot" }) == rule
+  expect once_b_is_withdrawn(state => {
+    expect state.runs.update("b", run => { run.withdrawal_reason = none })
+  }) == rule
+}
+
 // Adds a third run, "c", which is complete and due.
 fn add_c(edit state: State, machine_class: MachineClass = "arm") {
   state.runs.insert("c", Run { ..run_of(3, [true]), machine_class })
@@ -115,13 +149,19 @@ fn comparing(id: RunId, baseline_id: RunId?, class_of_c: MachineClass = "arm") -
   })
 }
 
-test "only a complete run is compared, with an earlier complete run of its class" {
-  rule = "only a complete run is compared, with an earlier complete run of its class"
+test "only a comparable run is compared, with an earlier comparable run of its class" {
+  rule = "only a comparable run is compared, with an earlier comparable run of its class"
   expect comparing("a", none) is none and comparing("c", "a") is none
   expect comparing("b", none) == rule and comparing("b", "a") == rule
   expect comparing("c", "b") == rule
   expect comparing("a", "c") == rule and comparing("a", "a") == rule
   expect comparing("c", "a", class_of_c: "x86") == rule
+
+  expect once_compared(state => {
+    set_reason(edit state, each("a", "c"), "hot")
+    baseline = Baseline { run_id: "a", revision: 1 }
+    state.comparisons.put("c", comparison_on(Basis { revision: 0, baseline }))
+  }) == rule
 }
 
 // Completes run "b", which takes it to revision 1, and saves this basis for run "c".
@@ -173,8 +213,16 @@ fn retrying_a(marked: [RunId]) -> Text? {
   })
 }
 
-test "each complete run is compared or due, and no other is due" {
-  rule = "each complete run is compared or due, and no other is due"
+// Withdraws run "a", and marks these runs as due.
+fn withdrawing_a(marked: [RunId]) -> Text? {
+  once_compared(state => {
+    set_reason(edit state, "a", "hot")
+    for id in marked { state.due.put(id, Moment.epoch()) }
+  })
+}
+
+test "each comparable run is compared or due, and no other is due" {
+  rule = "each comparable run is compared or due, and no other is due"
   expect refusal_of(compare_all) is none
   expect refusal_of(state => state.due.remove("a")) == rule
   expect refusal_of(state => state.due.put(each("b", "unknown"), Moment.epoch())) == rule
@@ -182,6 +230,9 @@ test "each complete run is compared or due, and no other is due" {
 
   expect retrying_a(["a", "c"]) is none
   expect retrying_a(["a"]) == rule and retrying_a(["c"]) == rule
+
+  expect withdrawing_a(["c"]) is none
+  expect withdrawing_a([]) == rule and withdrawing_a(["a", "c"]) == rule
 }
 
 // Stores a retry of run "a", whose class's tracks have got this far.
@@ -196,11 +247,28 @@ fn retrying_tracked_a(reach: Int, starts_over: Bool) -> Text? {
   )
 }
 
+// Changes the reason of run "a", which its class's tracks have reached, and leaves them as they
+// are.
+fn changing_tracked_a(from: Reason?, to: Reason?) -> Text? {
+  refusal_after(
+    state => {
+      state.progress.put("arm", Progress { floor: 2, reach: 1 })
+      set_reason(edit state, "a", from)
+    },
+    state => {
+      set_reason(edit state, "a", to)
+      if to is not none { state.due.remove("a") }
+    },
+  )
+}
+
 test "a class's tracks start over if a run that they've reached changes" {
   rule = "a class's tracks start over if a run that they've reached changes"
   expect retrying_tracked_a(reach: 0, starts_over: false) is none
   expect retrying_tracked_a(reach: 1, starts_over: true) is none
   expect retrying_tracked_a(reach: 1, starts_over: false) == rule
+  expect changing_tracked_a(none, "hot") == rule and changing_tracked_a("hot", none) == rule
+  expect changing_tracked_a("hot", "fan broke") is none
 }
 
 // Edits a state in which class "arm" has its progress and one acceptance.

@@ -8,8 +8,8 @@ pub spec fn is_valid(state: State) -> Bool {
   starts_are_distinct(state.runs)
     and starts_are_counted(state)
     and shards_match_runs(state)
-    and only_complete_runs_are_due(state)
-    and complete_runs_are_compared_or_due(state)
+    and only_comparable_runs_are_due(state)
+    and comparable_runs_are_compared_or_due(state)
     and verdicts_match_comparisons(state)
 }
 
@@ -42,16 +42,16 @@ spec fn shards_match_runs(state: State) -> Bool {
   }
 }
 
-spec fn only_complete_runs_are_due(state: State) -> Bool {
+spec fn only_comparable_runs_are_due(state: State) -> Bool {
   every id: RunId {
-    if state.due.row(id) is not none { state.runs.row(id) is some(run) and run.is_complete() }
+    if state.due.row(id) is not none { state.runs.row(id) is some(run) and run.is_comparable() }
   }
 }
 
 // Otherwise the run would answer `comparing` for good.
-spec fn complete_runs_are_compared_or_due(state: State) -> Bool {
+spec fn comparable_runs_are_compared_or_due(state: State) -> Bool {
   every id: RunId {
-    if state.runs.row(id) is some(run) and run.is_complete() and state.due.row(id) is none {
+    if state.runs.row(id) is some(run) and run.is_comparable() and state.due.row(id) is none {
       state.comparisons.row(id) is some(comparison) and is_sound(comparison.basis, state.runs, id)
     }
   }
