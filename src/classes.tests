@@ -1,49 +1,10 @@
 // Open regressions and acceptances. These run the real server, as src/main.tests does.
-import json
 import tasks
-import server/scenarios {
-  Reply, TestClient, anonymous, kill, move_clock, set_disk_fault, start, wait,
-}
-import ./lab { Form, log_in, new_key, numbered_rows, send }
-import ./main
+import server/scenarios { anonymous, kill, move_clock, set_disk_fault, start, wait }
+import ./lab { Form, numbered_rows }
+import ./scenes { Lab, entries_of, is_refused, list_path, with_lab }
 
 with scenarios
-
-data Lab { admin: TestClient, machine: TestClient, viewer: TestClient }
-
-fn with_lab(scene: fn(Lab)) {
-  scenarios.run(main.main, settings: lab.admin_settings, () => {
-    admin = log_in()
-    scene(Lab { admin, machine: new_key(admin, "machine"), viewer: new_key(admin, "dashboard") })
-  })
-}
-
-const list_path = "/classes/arm/regressions"
-
-fn Lab.upload(self, form: Form) { expect send(@machine, form).text_at("outcome") == "stored" }
-
-// Uploads runs r1, r2 and so on, which have these rows.
-fn Lab.upload_runs(self, runs: [Str]) {
-  for i, rows in runs { @upload(Form { run_id: "r{i + 1}", rows }) }
-}
-
-fn entries_of(reply: Reply) -> List<Text> {
-  json.decode<List<listing.RegressionView>>(reply.json_at("regressions")).map(it => {
-    time = "{it.time_ns.text().without_trailing_zeros()} in {it.run_id}"
-    reference = "{it.reference_ns.text().without_trailing_zeros()} in {it.reference_run_id}"
-    "{it.benchmark} since {it.since_run_id}: {time}, from {reference}"
-  })
-}
-
-// Returns the list once the background has had time for it.
-fn Lab.list(self) -> List<Text> {
-  wait(1s)
-  entries_of(@viewer.get(list_path))
-}
-
-fn is_refused(reply: Reply, code: Str) -> Bool {
-  reply.status() == 409 and reply.text_at("error") == code
-}
 
 test "a regression stays on the list after its verdict has passed, until it's fixed" {
   with_lab(it => {
