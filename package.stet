@@ -10,5 +10,7 @@ limits src/main.stet
   // Only a machine's upload stores a shard, and only logging in is open to anyone.
   only src/upload may use src/shards.receive
   only src/accounts may use http.Anyone.admit
+  // Only the admin's routes withdraw or restore a run.
+  only src/withdrawal_routes may use src/withdrawals.withdraw, src/withdrawals.restore
   // Only a start shuts an admin out.
   only src/accounts may use members.allowed_by_app

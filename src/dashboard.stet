@@ -6,7 +6,7 @@ import server/verbs { Verbs }
 import ./access { Viewer }
 import ./comparisons { is_sound }
 import ./results { max_benchmarks, Name, Nanoseconds, Timings }
-import ./state { database, Comparison, MachineClass, Run, RunId, ShardNumber, State }
+import ./state { database, Comparison, MachineClass, Reason, Run, RunId, ShardNumber, State }
 import ./validity { is_valid }
 import ./verdicts { Floor, Measured, Verdict, Verdicts }
 
@@ -28,7 +28,7 @@ data ComparisonView {
 
 ComparisonView is Json { writes_null = true }
 
-// Whether the view shows the run's saved comparison, and no upload has made that out of date.
+// Whether the view shows the run's saved comparison, and that isn't out of date.
 spec fn shows_current(view: ComparisonView, state: State, run_id: RunId) -> Bool {
   state.comparisons.row(run_id) is some(saved)
     and is_sound(saved.basis, state.runs, run_id)
@@ -38,16 +38,16 @@ spec fn shows_current(view: ComparisonView, state: State, run_id: RunId) -> Bool
     and view.flagged_count == saved.flagged_count
 }
 
-// Whether the run's saved comparison is over the limit, and no upload has made that out of date.
+// Whether the run's saved comparison is over the limit, and isn't out of date.
 spec fn is_over_limit(state: State, run_id: RunId) -> Bool {
   state.comparisons.row(run_id) is some(saved)
     and is_sound(saved.basis, state.runs, run_id)
     and saved.is_over_limit
 }
 
-// Whether the run is complete, and the background has nothing left to do for it.
+// Whether the run is comparable, and the background has nothing left to do for it.
 spec fn is_done(state: State, run_id: RunId) -> Bool {
-  state.runs.row(run_id) is some(run) and run.is_complete() and state.due.row(run_id) is none
+  state.runs.row(run_id) is some(run) and run.is_comparable() and state.due.row(run_id) is none
 }
 
 fn comparison_view(comparison: Comparison) -> ComparisonView {
@@ -59,7 +59,7 @@ fn comparison_view(comparison: Comparison) -> ComparisonView {
   }
 }
 
-type Status = incomplete | over_limit | comparing | compared
+type Status = withdrawn | incomplete | over_limit | comparing | compared
 
 data RunView is Json {
   run_id: Text,
@@ -68,11 +68,15 @@ data RunView is Json {
   shard_count: Int,
   missing_shards: List<Int>,
   status: Status,
+  withdrawal_reason: Reason?,
   comparison: ComparisonView?,
 }
 
 fn run_view(state: State, run_id: RunId, run: Run) -> RunView {
-  claim (result.status is :incomplete) == not run.is_complete()
+  claim (result.status is :withdrawn) == (run.withdrawal_reason is not none)
+  claim result.withdrawal_reason == run.withdrawal_reason
+  claim if run.is_withdrawn() { result.comparison is none }
+  claim (result.status is :incomplete) == (not run.is_withdrawn() and not run.is_complete())
   claim if result.comparison is some(shown) { shows_current(shown, state, run_id) }
   claim if result.status is :compared { result.comparison is not none }
   claim if is_valid(state) and is_done(state, run_id) { result.status is not :comparing }
@@ -85,7 +89,9 @@ fn run_view(state: State, run_id: RunId, run: Run) -> RunView {
   }
 
   comparison = comparisons.current(state, run_id)
-  status: Status = if not run.is_complete() {
+  status: Status = if run.is_withdrawn() {
+    :withdrawn
+  } else if not run.is_complete() {
     :incomplete
   } else if comparison is some(saved) {
     if saved.is_over_limit { :over_limit } else { :compared }
@@ -100,6 +106,7 @@ fn run_view(state: State, run_id: RunId, run: Run) -> RunView {
     shard_count: run.shard_count(),
     missing_shards,
     status,
+    withdrawal_reason: run.withdrawal_reason,
     comparison: if status is :compared { comparison.map(it => comparison_view(it)) } else { none },
   }
 }
@@ -221,6 +228,7 @@ fn show_verdicts(
 // Verdicts that aren't ready get an error, since an empty list would say that nothing has slowed.
 fn verdicts_view(state: State, run_id: RunId, wanted: VerdictsWanted) -> VerdictsView {
   claim if is_valid(state) and is_done(state, run_id) { fails == is_over_limit(state, run_id) }
+  claim if state.runs.row(run_id)?.withdrawal_reason is not none { fails }
   claim if succeeds {
     shows_current(result.comparison, state, run_id)
       and state.verdicts.row(run_id) is some(stored)
@@ -228,6 +236,10 @@ fn verdicts_view(state: State, run_id: RunId, wanted: VerdictsWanted) -> Verdict
   }
 
   run = error.found(state.runs.get(run_id))
+  if run.is_withdrawn() {
+    fail error.conflict("the run is withdrawn", code: "withdrawn")
+  }
+
   if not run.is_complete() {
     fail error.conflict("some shards are missing", code: "incomplete")
   }

@@ -78,3 +78,11 @@ pub fn accept(
   body = "\{\"reason\":{json.quote(reason)},\"regressions\":[{objects.join(",")}]}"
   client.post("/classes/{class}/acceptances", body)
 }
+
+pub fn withdraw(client: TestClient, run_id: Str, reason: Str = "hot") -> Reply {
+  client.post("/runs/{run_id}/withdrawal", json.object().put("reason", reason).finish())
+}
+
+pub fn restore(client: TestClient, run_id: Str) -> Reply {
+  client.delete("/runs/{run_id}/withdrawal")
+}

@@ -21,6 +21,7 @@ import ./state { database }
 import ./tracker
 import ./upload
 import ./verdicts { Floor }
+import ./withdrawal_routes
 
 const default_floor: Floor = 2
 
@@ -29,6 +30,7 @@ fn add_routes(edit router: http.Router<Text>, floor: Floor, portions: Portions) 
   keys.add_routes(edit router)
   upload.add_routes(edit router)
   dashboard.add_routes(edit router)
+  withdrawal_routes.add_routes(edit router)
   classes.add_routes(edit router, floor)
   background.add_tasks(edit router, floor)
   tracker.add_tasks(edit router, floor, portions)

@@ -333,12 +333,16 @@ fn set_up_lab(name: Str) -> Customer {
   expect viewer.get("/classes/arm/regressions").status() == 200
   expect lab.accept(admin, [(name, "{name}-slow", "130")]).status() == 201
   expect viewer.get("/classes/arm/acceptances").status() == 200
+  expect send(machine, Form { run_id: "{name}-bad" }).status() == 200
+  expect lab.withdraw(admin, "{name}-bad").status() == 204
 
   Customer {
     people: [admin, viewer, machine],
     refused: [
       (machine, "/* except /shards /login /healthz"),
       (viewer, "/* except /runs/* /classes/* /login /healthz"),
+      (viewer, "POST /runs/*"),
+      (viewer, "DELETE /runs/*"),
       (viewer, "POST /classes/*"),
       (viewer, "DELETE /classes/*"),
       (admin, "/shards"),

@@ -39,7 +39,12 @@ fn upload_shard(machine: Machine, edit out: http.Stream, request: Request) {
   })
 
   for id in due_ids { background.enqueue(id) }
-  if not due_ids.is_empty() { tracker.enqueue(upload.machine_class) }
+
+  // The tracks have to get past a run that has become complete, even if it's withdrawn.
+  if receipt.outcome is :stored and receipt.is_run_complete {
+    tracker.enqueue(upload.machine_class)
+  }
+
   out.send(http.json_of(200, receipt))
 }
 

@@ -1,0 +1,199 @@
+// Withdrawing and restoring runs. These run the real server, as src/main.tests does.
+import server/scenarios { anonymous, kill, start, wait }
+import ./lab { Form, numbered_rows, send }
+import ./scenes { Lab, is_refused, list_path, with_lab }
+
+with scenarios
+
+fn Lab.withdraw(self, run_id: Str, reason: Str = "hot") {
+  expect lab.withdraw(@admin, run_id, reason).status() == 204
+}
+
+fn Lab.restore(self, run_id: Str) { expect lab.restore(@admin, run_id).status() == 204 }
+
+// Returns the run's reason, or none if it has no such field. The list of runs has to show the same.
+fn Lab.reason_of(self, run_id: Str) -> Text? {
+  wait(1s)
+  run = @viewer.get("/runs/{run_id}")
+  expect run.status() == 200 and @viewer.get("/runs").body.contains(run.body)
+  is_withdrawn = run.text_at("status") == "withdrawn"
+  expect run.contains("withdrawal_reason") == is_withdrawn
+  if not is_withdrawn { return none }
+
+  expect not run.contains("comparison")
+  expect is_refused(@viewer.get("/runs/{run_id}/verdicts"), "withdrawn")
+  run.text_at("withdrawal_reason")
+}
+
+// Returns the run's first verdict and its baseline, as in `sort passed against "r1"`.
+fn Lab.verdict(self, run_id: Str) -> Text {
+  wait(1s)
+  reply = @viewer.get("/runs/{run_id}/verdicts")
+  baseline = reply.json_at("comparison.baseline_run_id")
+  "{reply.text_at("verdicts.0.benchmark")} {reply.text_at("verdicts.0.verdict")} against {baseline}"
+}
+
+fn Lab.has_empty_list_at(self, run_id: Str) -> Bool {
+  @list().is_empty() and @viewer.get(list_path).text_at("run_id") == run_id
+}
+
+test "a withdrawn run keeps its place and its shard, but has no verdicts and is no baseline" {
+  with_lab(it => {
+    it.upload_runs(["sort,100", "sort,70"])
+    wait(each(0s, 1s))
+    it.withdraw("r2", "wrong machine")
+    expect it.reason_of("r2") == "wrong machine" and it.reason_of("r1") is none
+    expect it.viewer.get("/runs/r2/shards/1").json_at("results.sort.time_ns") == "70.000"
+
+    it.upload(Form { run_id: "r3", rows: "sort,101" })
+    expect it.verdict("r3") == `sort passed against "r1"`
+    listed = it.viewer.get("/runs{each("", "?machine_class=arm")}")
+    expect [0, 1, 2].map(i => listed.text_at("runs.{i}.run_id")) == ["r3", "r2", "r1"]
+  })
+}
+
+test "a class whose first run is withdrawn starts from its next" {
+  with_lab(it => {
+    it.upload_runs(["sort,70"])
+    it.withdraw("r1")
+    wait(1s)
+    expect it.viewer.get(list_path).status() == 404
+
+    it.upload(Form { run_id: "r2", rows: "sort,100" })
+    expect it.verdict("r2") == "sort added against null" and it.has_empty_list_at("r2")
+  })
+}
+
+test "a withdrawn run's regression leaves the list, until the run is restored" {
+  with_lab(it => {
+    it.upload_runs(["sort,100", "sort,130"])
+    open = it.list()
+    started_at = it.viewer.get("/runs/r2").text_at("started_at")
+    it.withdraw("r2")
+    expect it.has_empty_list_at("r1")
+
+    it.restore("r2")
+    expect it.reason_of("r2") is none and it.verdict("r2") == `sort flagged against "r1"`
+    expect it.list() == open and open == ["sort since r2: 130 in r2, from 100 in r1"]
+    expect it.viewer.get("/runs/r2").text_at("started_at") == started_at
+    expect lab.restore(it.admin, "r2").status() == 404
+  })
+}
+
+test "uploads to a withdrawn run are stored as before, and neither they nor a kill bring it back" {
+  with_lab(it => {
+    it.upload_runs(["sort,100"])
+    first = Form { run_id: "r2", shard_count: "2", rows: "sort,130" }
+    it.upload(first)
+    it.withdraw("r2")
+    expect it.reason_of("r2") == "hot"
+      and it.viewer.get("/runs/r2").json_at("missing_shards") == "[2]"
+
+    expect send(it.machine, Form { ..first, shard: "2", rows: "" }).body
+      == `{"outcome":"stored","is_run_complete":true}`
+    expect it.has_empty_list_at("r1")
+    it.upload(Form { ..first, attempt: "2", rows: "sort,150" })
+    expect send(it.machine, first).text_at("outcome") == "superseded"
+
+    kill()
+    start([])
+    expect it.reason_of("r2") == "hot"
+    it.restore("r2")
+    expect it.verdict("r2") == `sort flagged against "r1"`
+    reply = it.viewer.get("/runs/r2/verdicts")
+    expect reply.json_at("verdicts.0.run.time_ns") == "150.000"
+    expect reply.json_at("verdicts.0.baseline.time_ns") == "100.000"
+  })
+}
+
+test "a withdrawn run is no baseline even if it's over the limit" {
+  set_time_limit(5m)
+  with_lab(it => {
+    it.upload_runs(["b1,100"])
+    half = Form { run_id: "r2", shard_count: "2", rows: numbered_rows(1, 25_001, 100) }
+    it.upload(half)
+    it.upload(Form { ..half, shard: "2", rows: numbered_rows(25_001, 50_002, 100) })
+    wait(1s)
+    expect it.viewer.get("/runs/r2").text_at("status") == "over_limit"
+    it.withdraw("r2")
+    expect it.reason_of("r2") == "hot"
+
+    it.upload(Form { run_id: "r3", rows: "b1,110" })
+    expect it.verdict("r3") == `b1 flagged against "r1"`
+
+    it.restore("r2")
+    wait(1s)
+    for id in ["r2", "r3"] {
+      expect it.viewer.get("/runs/{id}").text_at("status") == "over_limit"
+    }
+
+    it.withdraw("r2")
+    expect it.verdict("r3") == `b1 flagged against "r1"`
+  })
+}
+
+test "only the admin withdraws or restores, and only a run that's known" {
+  with_lab(it => {
+    it.upload_runs(["sort,100", "sort,100"])
+    it.withdraw("r2")
+    for (client, status) in [(anonymous(), 401), (it.machine, 403), (it.viewer, 403)] {
+      for id in ["r1", "r2", "r3"] {
+        expect lab.withdraw(client, id, "mine").status() == status
+        expect lab.restore(client, id).status() == status
+      }
+    }
+
+    for id in ["r3", "R1", "r".repeat(129)] {
+      expect lab.withdraw(it.admin, id).status() == 404
+        and lab.restore(it.admin, id).status() == 404
+    }
+
+    expect it.reason_of("r1") is none and it.reason_of("r2") == "hot"
+  })
+}
+
+test "a withdrawal needs a reason of 1 to 500 bytes and nothing else, and a second replaces it" {
+  with_lab(it => {
+    it.upload_runs(["sort,100", "sort,100"])
+    longest = "é".repeat(250)
+    it.withdraw("r2", longest)
+    for id in ["r1", "r2"] {
+      for reason in ["", "{longest}!"] { expect lab.withdraw(it.admin, id, reason).status() == 400 }
+      for body in [
+        `{}`,
+        `{"reason":null}`,
+        `{"reason":5}`,
+        `{"reason":"hot","by":"me"}`,
+        `["hot"]`,
+        `"hot"`,
+        `null`,
+        "",
+      ] {
+        expect it.admin.post("/runs/{id}/withdrawal", body).status() == 400
+      }
+    }
+
+    expect it.reason_of("r1") is none and it.reason_of("r2") == longest
+    for reason in ["hot", "fan broke"] { it.withdraw("r1", reason) }
+    expect it.reason_of("r1") == "fan broke"
+    it.restore("r1")
+    expect it.reason_of("r1") is none and it.verdict("r1") == "sort added against null"
+  })
+}
+
+test "an acceptance stands if its run is withdrawn, and still excuses only what the admin saw" {
+  with_lab(it => {
+    it.upload_runs(["sort,100", "sort,130"])
+    wait(1s)
+    id = lab.accept(it.admin, [("sort", "r2", "130")]).text_at("id")
+    it.withdraw("r2")
+    it.upload(Form { run_id: "r3", rows: "sort,130" })
+    expect it.has_empty_list_at("r3")
+
+    it.upload(Form { run_id: "r1", attempt: "2", rows: "sort,200" })
+    it.upload(Form { run_id: "r4", rows: "sort,150" })
+    expect it.list() == ["sort since r4: 150 in r4, from 130 in r2"]
+    expect it.admin.delete("/classes/arm/acceptances/{id}").status() == 204
+    expect it.has_empty_list_at("r4")
+  })
+}
