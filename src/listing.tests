@@ -6,6 +6,7 @@ import ./regressions { Draft, Portions }
 import ./results { Nanoseconds, Results, Timings }
 import ./shards { Upload }
 import ./state { Acceptance, Accepted }
+import ./withdrawals
 
 type RunNumber = Int where 0 <= it < 100
 type Choice = Int where 0 <= it <= 2
@@ -41,6 +42,9 @@ type Step =
   | set_floor(model.Floor)
   | accept(Choice)
   | undo(Choice)
+  | withdraw_recent(Choice)
+  | withdraw_any(RunNumber)
+  | restore(Choice)
 
 data World {
   portions: Portions,
@@ -49,6 +53,7 @@ data World {
   saving: (Draft, Int)? = none,  // the background's draft, and its next batch
   log: List<Sent> = [],
   standing: List<(Text, model.Accepted)> = [],
+  withdrawn: List<RunNumber> = [],
   run_count: Int = 3,
   ids_made: Int = 0,
 }
@@ -101,6 +106,7 @@ fn World.counted(self) -> List<Counted> {
     runs.push(Counted {
       id: "r{first.run}",
       timed: model.summaries(kept.flat_map(it => it.rows())),
+      is_withdrawn: @withdrawn.has(first.run),
     })
   }
 
@@ -124,6 +130,12 @@ fn World.accept(edit self, choice: Choice) {
   @standing.push((id, chosen))
 }
 
+fn World.withdraw(edit self, run: RunNumber) {
+  is_known = withdrawals.withdraw(edit @state, "r{run}", "hot", Moment.epoch()) is not none
+  expect is_known == @log.any(sent => sent.run == run)
+  if is_known { _ = @withdrawn.push_unique(run) }
+}
+
 fn World.take_step(edit self, step: Step) {
   match step {
     :new_run(sent) => {
@@ -142,15 +154,22 @@ fn World.take_step(edit self, step: Step) {
     :undo(choice) => if choice < @standing.size {
       expect acceptances.undo(edit @state, "arm", @standing.remove(choice).0)
     }
+    :withdraw_recent(choice) => @withdraw(@run_count - 1 - choice)
+    :withdraw_any(run) => @withdraw(run % @run_count)
+    :restore(choice) => if choice < @withdrawn.size {
+      run = @withdrawn.remove(@withdrawn.size - 1 - choice)
+      expect withdrawals.restore(edit @state, "r{run}", Moment.epoch()) is not none
+    }
   }
 
+  latest_id = @counted().last_where(run => not run.is_withdrawn)?.id
   view = list_view(@state, "arm", @floor_percent()) catch e {
-    expect e.status == if @counted().is_empty() { 404 } else { 409 }
-    expect e.status == 404 or @is_behind()
+    expect e.status == if @is_behind() { 409 } else { 404 }
+    expect if @is_behind() { not @counted().is_empty() } else { latest_id is none }
     return
   }
 
-  expect view.run_id == @counted().last()?.id
+  expect view.run_id == latest_id
   expect json.encode(view.regressions) == json.encode(@expected())
 }
 

@@ -12,7 +12,7 @@ import server/two_worlds
 import ./lab {
   Form, holder_of, log_in, new_key, numbered_rows, send, send_file, send_parts, try_login,
 }
-import ./model { Sent }
+import ./model { Event, Sent }
 
 with scenarios
 
@@ -698,10 +698,10 @@ fn form_of(sent: Sent) -> Form {
   }
 }
 
-// The uploads that a test has sent, the floor that the server had for each, and the acceptances
-// that stand, with their ids.
+// The uploads, withdrawals and restorings that a test has sent, the floor that the server had for
+// each, and the acceptances that stand, with their ids.
 data History {
-  log: List<Sent> = [],
+  log: List<Event> = [],
   floors: List<model.Floor> = [],
   standing: List<(Text, List<model.Accepted>)> = [],
 }
@@ -730,7 +730,7 @@ fn History.undo_oldest(edit self, admin: TestClient) {
 fn History.send(edit self, machine: TestClient, sent: Sent, floor: model.Floor) {
   expected = model.outcome(@log, sent)
   reply = send(machine, form_of(sent))
-  @log.push(sent)
+  @log.push(:upload(sent))
   @floors.push(floor)
 
   if expected == "other_results" {
@@ -741,7 +741,23 @@ fn History.send(edit self, machine: TestClient, sent: Sent, floor: model.Floor) 
   }
 }
 
-fn expect_shards_as_in_model(viewer: TestClient, log: [Sent], run: model.Run) {
+fn History.withdraw(edit self, admin: TestClient, run: model.Run, floor: model.Floor) {
+  reason = "reason {@log.size}"
+  is_known = model.started(@log).has(run)
+  expect lab.withdraw(admin, run.id, reason).status() == if is_known { 204 } else { 404 }
+  if not is_known { return }
+  @log.push(:withdrawal(run, reason))
+  @floors.push(floor)
+}
+
+fn History.restore(edit self, admin: TestClient, run: model.Run, floor: model.Floor) {
+  is_withdrawn = model.withdrawal_reason(@log, run) is not none
+  expect lab.restore(admin, run.id).status() == if is_withdrawn { 204 } else { 404 }
+  @log.push(:restoring(run))
+  @floors.push(floor)
+}
+
+fn expect_shards_as_in_model(viewer: TestClient, log: [Event], run: model.Run) {
   for shard in 1..=run.shard_count {
     reply = viewer.get("/runs/{run.id}/shards/{shard}")
     match model.kept(log, run, shard) {
@@ -758,9 +774,9 @@ fn expect_shards_as_in_model(viewer: TestClient, log: [Sent], run: model.Run) {
 fn expect_verdicts_as_in_model(viewer: TestClient, history: History, run: model.Run) {
   log = history.log
   reply = viewer.get("/runs/{run.id}/verdicts")
-  if not model.is_complete(log, run) {
+  if model.status(log, run) != "compared" {
     expect reply.text_at("error")
-      == if model.started(log).has(run) { "incomplete" } else { "not_found" }
+      == if model.started(log).has(run) { model.status(log, run) } else { "not_found" }
     return
   }
 
@@ -794,12 +810,12 @@ fn expect_lists_as_in_model(
 ) {
   for class in ["arm", "arm64"] {
     reply = viewer.get("/classes/{class}/regressions")
-    latest = model.counted(history.log, class).last() else {
-      expect reply.status() == 404
-      continue
-    }
+    runs = model.counted(history.log, class)
+    is_behind = reply.status() == 409 and reply.text_at("error") == "comparing"
+    if may_be_behind and is_behind and not runs.is_empty() { continue }
 
-    if may_be_behind and reply.status() == 409 and reply.text_at("error") == "comparing" {
+    latest = runs.last_where(run => not run.is_withdrawn) else {
+      expect reply.status() == 404
       continue
     }
 
@@ -824,14 +840,15 @@ fn expect_as_in_model(viewer: TestClient, history: History) {
     expect listed.text_at("runs.{i}.run_id") == run.id
     expect listed.text_at("runs.{i}.machine_class") == run.class
     expect listed.json_at("runs.{i}.missing_shards") == json.encode(model.missing_shards(log, run))
-    expect listed.text_at("runs.{i}.status")
-      == if model.is_complete(log, run) { "compared" } else { "incomplete" }
+    expect listed.text_at("runs.{i}.status") == model.status(log, run)
+    expect json.parse(listed.json_at("runs.{i}")).at("withdrawal_reason").opt_text()
+      == model.withdrawal_reason(log, run)
   }
 
   for run in model.Run.all {
     expect_shards_as_in_model(viewer, log, run)
     expect_verdicts_as_in_model(viewer, history, run)
-    if model.is_complete(log, run) { expect_replies_to_agree(viewer, run) }
+    if model.status(log, run) == "compared" { expect_replies_to_agree(viewer, run) }
   }
 }
 
@@ -843,6 +860,8 @@ type Step =
   | set_floor(model.Floor)
   | accept
   | undo
+  | withdraw(model.Run)
+  | restore(model.Run)
 
 type Stop = sigterm | kill | power_loss
 
@@ -871,6 +890,8 @@ fn play(steps: [Step]) {
           history.accept(admin, floor)
         }
         :undo => history.undo_oldest(admin)
+        :withdraw(run) => history.withdraw(admin, run, floor)
+        :restore(run) => history.restore(admin, run, floor)
         :restart(stop) => {
           match stop {
             :sigterm => send_sigterm()
@@ -897,16 +918,34 @@ test "the service agrees with a plain model of the spec" (steps: List<Step>) {
   play(steps)
 }
 
-// Random steps seldom have enough runs for a late one to land between two others.
-test "it still agrees once most runs are complete" (first: [Sent; 6], steps: List<Step>) {
-  set_time_limit(5m)
+// Starts every run, and completes most of them.
+fn opening_of(first: [Sent; 6]) -> List<Step> {
   var opening = List<Step>()
   for i, sent in first {
     in_turn = Sent { ..sent, run: model.Run.all[i] }
     opening.push(if in_turn.run is :b | :d { :upload(in_turn) } else { :finish_run(in_turn) })
   }
 
-  play(opening + steps)
+  opening
+}
+
+// Random steps seldom have enough runs for a late one to land between two others.
+test "it still agrees once most runs are complete" (first: [Sent; 6], steps: List<Step>) {
+  set_time_limit(5m)
+  play(opening_of(first) + steps)
+}
+
+// Nor do they often restore a run that's withdrawn. Each of these flips withdraws or restores one.
+test "it still agrees as runs come and go" (first: [Sent; 6], flips: [(model.Run, Step); 6]) {
+  set_time_limit(5m)
+  var steps = opening_of(first), withdrawn = Set<model.Run>()
+  for (run, next) in flips {
+    is_restored = withdrawn.swap_remove(run)
+    if not is_restored { withdrawn.add(run) }
+    steps.append([if is_restored { :restore(run) } else { :withdraw(run) }, next, :look])
+  }
+
+  play(steps)
 }
 
 // `simulate` runs this many times, with the server's tasks in a different order each time.
@@ -931,7 +970,7 @@ test "shards and retries that arrive at once end up as if they'd come one by one
     expect statuses.all(status => status == 200)
 
     wait(1s)
-    log = first + racing
+    log = (first + racing).map(sent => Event.upload(sent))
     history = History { log, floors: List.filled(log.size, model.Floor.usual) }
     for run in [model.Run.b, :d] {
       expect_shards_as_in_model(admin, log, run)

@@ -1,5 +1,5 @@
-// A slow, plain model of the spec. It keeps every upload, and works each answer out from scratch.
-// It calls none of the service's code.
+// A slow, plain model of the spec. It keeps every upload, withdrawal and restoring, and works each
+// answer out from scratch. It calls none of the service's code.
 import json { Json }
 
 // One id begins another, and so does one class. The ids aren't in the order that they sort in.
@@ -31,10 +31,26 @@ pub data Sent { run: Run, pick: Pick, attempt: Attempt, rows: List<Row> }
 
 pub fn Sent.shard(self) -> Int { 1 + @pick % @run.shard_count }
 
+pub type Event = upload(Sent) | withdrawal(Run, Text) | restoring(Run)
+
+fn uploads(log: [Event]) -> List<Sent> {
+  log.filter_map(event => if event is :upload(sent) { some(sent) } else { none })
+}
+
+// Returns none if the run isn't withdrawn.
+pub fn withdrawal_reason(log: [Event], run: Run) -> Text? {
+  for event in reverse log {
+    if event is :withdrawal(withdrawn, reason) and withdrawn == run { return reason }
+    if event == :restoring(run) { return none }
+  }
+
+  none
+}
+
 // Returns the first upload of the shard's highest attempt.
-pub fn kept(log: [Sent], run: Run, shard: Int) -> Sent? {
+pub fn kept(log: [Event], run: Run, shard: Int) -> Sent? {
   var best: Sent? = none
-  for sent in log {
+  for sent in uploads(log) {
     if sent.run == run and sent.shard() == shard and sent.attempt > (best?.attempt else -1) {
       best = sent
     }
@@ -44,43 +60,49 @@ pub fn kept(log: [Sent], run: Run, shard: Int) -> Sent? {
 }
 
 // Returns the outcome or the error that the next upload gets.
-pub fn outcome(log: [Sent], next: Sent) -> Text {
+pub fn outcome(log: [Event], next: Sent) -> Text {
   earlier = kept(log, next.run, next.shard()) else return "stored"
   if earlier.attempt < next.attempt { return "stored" }
   if earlier.attempt > next.attempt { return "superseded" }
   if summaries(earlier.rows) == summaries(next.rows) { "repeated" } else { "other_results" }
 }
 
-pub fn missing_shards(log: [Sent], run: Run) -> List<Int> {
+pub fn missing_shards(log: [Event], run: Run) -> List<Int> {
   List.filled_by(run.shard_count, i => i + 1).filter(shard => kept(log, run, shard) is none)
 }
 
-pub fn is_complete(log: [Sent], run: Run) -> Bool { missing_shards(log, run).is_empty() }
+pub fn is_complete(log: [Event], run: Run) -> Bool { missing_shards(log, run).is_empty() }
+
+// Returns the status that a run which has started ends up with.
+pub fn status(log: [Event], run: Run) -> Str {
+  if withdrawal_reason(log, run) is not none { return "withdrawn" }
+  if is_complete(log, run) { "compared" } else { "incomplete" }
+}
 
 // Returns the runs in the order that they started.
-pub fn started(log: [Sent]) -> List<Run> {
+pub fn started(log: [Event]) -> List<Run> {
   var runs = List<Run>()
-  for sent in log { _ = runs.push_unique(sent.run) }
+  for sent in uploads(log) { _ = runs.push_unique(sent.run) }
   runs
 }
 
-pub fn baseline(log: [Sent], run: Run) -> Run? {
+pub fn baseline(log: [Event], run: Run) -> Run? {
   var found: Run? = none
   for other in started(log) {
     if other == run { break }
-    if other.class == run.class and is_complete(log, other) { found = other }
+    if other.class == run.class and status(log, other) == "compared" { found = other }
   }
 
   found
 }
 
-fn kept_of(log: [Sent], run: Run?) -> List<Sent> {
+fn kept_of(log: [Event], run: Run?) -> List<Sent> {
   known = run else return []
   List.filled_by(known.shard_count, i => i + 1).filter_map(shard => kept(log, known, shard))
 }
 
-// Returns the position of the last upload that changed what a complete run's comparison reads.
-pub fn compared_after(log: [Sent], run: Run) -> Int {
+// Returns the position of the last event that changed what a complete run's comparison reads.
+pub fn compared_after(log: [Event], run: Run) -> Int {
   for at in reverse 0..log.size {
     if inputs(log[..at], run) != inputs(log, run) { return at }
   }
@@ -88,7 +110,8 @@ pub fn compared_after(log: [Sent], run: Run) -> Int {
   panic("the run is complete")
 }
 
-fn inputs(log: [Sent], run: Run) -> List<Sent> {
+fn inputs(log: [Event], run: Run) -> List<Sent> {
+  if withdrawal_reason(log, run) is not none { return [] }
   kept_of(log, run) + kept_of(log, baseline(log, run))
 }
 
@@ -121,7 +144,7 @@ pub fn summaries(rows: [Row]) -> Map<Text, Summary> {
 }
 
 // Returns a verdict for each benchmark, in order of name.
-pub fn verdicts(log: [Sent], run: Run, floor: Floor) -> List<Verdict> {
+pub fn verdicts(log: [Event], run: Run, floor: Floor) -> List<Verdict> {
   now = summaries(kept_of(log, run).flat_map(sent => sent.rows))
   was = summaries(kept_of(log, baseline(log, run)).flat_map(sent => sent.rows))
   Benchmark.all.filter_map(it => verdict(it.name, now.get(it.name), was.get(it.name), floor))
@@ -145,8 +168,8 @@ fn verdict(benchmark: Str, run: Summary?, baseline: Summary?, floor: Floor) -> V
   }
 }
 
-// A run that counts toward its class's list of regressions.
-pub data Counted { id: Text, timed: Map<Text, Summary> }
+// A complete run, as its class's list of regressions sees it.
+pub data Counted { id: Text, timed: Map<Text, Summary>, is_withdrawn: Bool }
 
 pub data Accepted is Json { benchmark: Text, run_id: Text, time_ns: Nanoseconds }
 
@@ -163,9 +186,13 @@ pub fn Regression.accepted(self) -> Accepted {
   Accepted { benchmark: @benchmark, run_id: @run_id, time_ns: @time_ns }
 }
 
-pub fn counted(log: [Sent], class: Str) -> List<Counted> {
+pub fn counted(log: [Event], class: Str) -> List<Counted> {
   started(log).filter(run => run.class == class and is_complete(log, run)).map(run => {
-    Counted { id: run.id, timed: summaries(kept_of(log, run).flat_map(sent => sent.rows)) }
+    Counted {
+      id: run.id,
+      timed: summaries(kept_of(log, run).flat_map(sent => sent.rows)),
+      is_withdrawn: withdrawal_reason(log, run) is not none,
+    }
   })
 }
 
@@ -187,6 +214,7 @@ fn regression(benchmark: Str, runs: [Counted], accepted: [Accepted], floor: Floo
       row.clear()
     }
 
+    if run.is_withdrawn { continue }
     summary = run.timed.get(benchmark) else continue
     now = Timed { run_id: run.id, time: summary.time_ns }
     latest = now
