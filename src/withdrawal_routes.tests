@@ -1,5 +1,6 @@
 // Withdrawing and restoring runs. These run the real server, as src/main.tests does.
-import server/scenarios { anonymous, kill, start, wait }
+import tasks
+import server/scenarios { anonymous, kill, set_disk_fault, start, wait }
 import ./lab { Form, numbered_rows, send }
 import ./scenes { Lab, is_refused, list_path, with_lab }
 
@@ -195,5 +196,105 @@ test "an acceptance stands if its run is withdrawn, and still excuses only what 
     expect it.list() == ["sort since r4: 150 in r4, from 130 in r2"]
     expect it.admin.delete("/classes/arm/acceptances/{id}").status() == 204
     expect it.has_empty_list_at("r4")
+  })
+}
+
+// Run r2 is the bad one. While it counts, r3's "sort" is flagged, and "hash" is open.
+fn Lab.upload_with_bad_run(self) {
+  @upload_runs(["sort,100\nhash,100", "sort,70\nhash,130", "sort,100"])
+  wait(1s)
+}
+
+fn Lab.expect_to_count_r2(self, counts: Bool) {
+  expect @verdict("r3")
+    == if counts { `hash removed against "r2"` } else { `hash removed against "r1"` }
+  expect @viewer.get("/runs/r3").int_at("comparison.flagged_count") == if counts { 1 } else { 0 }
+  expect @list().size == if counts { 1 } else { 0 }
+  if counts { expect @verdict("r2") == `hash flagged against "r1"` }
+}
+
+test "the old verdicts and list aren't shown while a withdrawal or a restoring is worked through" {
+  with_lab(it => {
+    it.upload_with_bad_run()
+    for is_restoring in [false, true] {
+      set_disk_fault(:slow(1s))
+      if is_restoring { it.restore("r2") } else { it.withdraw("r2") }
+      for path in ["/runs/r3/verdicts", list_path] {
+        expect is_refused(it.viewer.get(path), "comparing")
+      }
+
+      set_disk_fault(:ok)
+      wait(5s)
+      it.expect_to_count_r2(is_restoring)
+    }
+  })
+}
+
+test "a new floor applies only to the comparisons that a withdrawal or a restoring changes" {
+  with_lab(it => {
+    it.upload_runs(["sort,100", "sort,100", "sort,105"])
+    it.withdraw("r2")
+    it.upload(Form { run_id: "partial", shard_count: "2" })
+    it.upload(Form { run_id: "r4", rows: "sort,110" })
+    wait(1s)
+
+    start(["FLOOR_PERCENT=10"])
+    it.withdraw("r2", "fan broke")
+    it.upload(Form { run_id: "r2", attempt: "2" })
+    it.withdraw("partial")
+    it.restore("partial")
+    expect it.verdict("r3") == `sort flagged against "r1"`
+
+    it.restore("r2")
+    expect it.verdict("r3") == `sort passed against "r2"`
+    expect it.verdict("r4") == `sort flagged against "r3"`
+  })
+}
+
+// This runs many times, with a crash, a power loss, a full disk or a failed sync at each write.
+test "whatever fails, an acknowledged withdrawal or restoring is kept, and so are the shards" {
+  set_time_limit(5m)
+  is_restoring = each(false, true)
+  with_lab(it => {
+    it.upload_with_bad_run()
+    shard = it.viewer.get("/runs/r2/shards/1").body
+    if is_restoring {
+      it.withdraw("r2")
+      wait(1s)
+    }
+
+    reply = simulate(() => {
+      sent = if is_restoring { lab.restore(it.admin, "r2") } else { lab.withdraw(it.admin, "r2") }
+      wait(1s)
+      sent
+    })
+
+    wait(2m)
+    counts = it.reason_of("r2") is none
+    if reply.end is :status(204) { expect counts == is_restoring }
+    it.expect_to_count_r2(counts)
+    expect it.viewer.get("/runs/r2/shards/1").body == shard
+  })
+}
+
+// `simulate` runs this many times, with the server's tasks in a different order each time.
+test "a withdrawal, restorings and retries that arrive at once end as if they'd come one by one" {
+  with_lab(it => {
+    it.upload_with_bad_run()
+    (_, first, second, _, _) = simulate(
+      only: [],
+      () => tasks.all(
+        () => it.withdraw("r2"),
+        () => lab.restore(it.admin, "r2").status(),
+        () => lab.restore(it.admin, "r2").status(),
+        () => it.upload(Form { run_id: "r2", attempt: "2", rows: "sort,60\nhash,140" }),
+        () => it.upload(Form { run_id: "r3", attempt: "2", rows: "sort,101" }),
+      ),
+    )
+
+    is_restored = it.reason_of("r2") is none
+    expect [first, second].sorted() == if is_restored { [204, 404] } else { [404, 404] }
+    it.expect_to_count_r2(is_restored)
+    expect it.viewer.get("/runs/r2/shards/1").int_at("attempt") == 2
   })
 }
