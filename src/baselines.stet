@@ -5,7 +5,8 @@ import ./state { MachineClass, Run, RunId, Runs }
 pub spec fn may_be_baseline(earlier: Run, run: Run) -> Bool {
   earlier.machine_class == run.machine_class
     and earlier.start_order < run.start_order
-    and earlier.is_comparable()
+    and earlier.is_complete()
+    and earlier.withdrawal_reason is none
 }
 
 // Returns the most recent comparable run of the same class that started before this one.

@@ -56,11 +56,7 @@ pub fn Run.is_complete(self) -> Bool {
 pub fn Run.is_withdrawn(self) -> Bool { @withdrawal_reason is not none }
 
 // Whether the run gets compared, and can be a baseline.
-pub fn Run.is_comparable(self) -> Bool {
-  claim result == (@is_complete() and @withdrawal_reason is none)
-
-  not @is_withdrawn() and @is_complete()
-}
+pub fn Run.is_comparable(self) -> Bool { @is_complete() and not @is_withdrawn() }
 
 pub data RunIndexes {
   start: store.Index<Int>,
