@@ -125,6 +125,21 @@ fn accept_the_most(admin: web.Client, machine: web.Client) {
   if list_of(admin, class).regressions.size != max_benchmarks { panic("it was undone") }
 }
 
+// Withdraws the largest run, for the longest reason, and restores it. Run "split" comes before it,
+// with the same times as run "slower", which comes after.
+fn withdraw_the_largest(admin: web.Client) {
+  path: Url = "/runs/full/withdrawal"
+  body = web.Body.bytes("application/json", "\{\"reason\":{escaped("r".repeat(500))}}")
+  _ = admin.request(path, web.Request { method: "POST", body })
+  if get<Run>(admin, "/runs/full").status != "withdrawn" { panic("it's withdrawn") }
+  if flagged_count(admin, "slower") != 0 { panic("a withdrawn run is no baseline") }
+  if list_of(admin, "arm").run_id != "slower" { panic("the list is of the latest run") }
+
+  _ = admin.request(path, web.Request { method: "DELETE" })
+  if flagged_count(admin, "slower") != max_benchmarks { panic("it's the baseline again") }
+  if list_of(admin, "arm").run_id != "slower" { panic("the list is of the latest run") }
+}
+
 // Uploads a night of 5,000 benchmarks, one of which takes this long, and logs when the list has it.
 fn upload_night(
   admin: web.Client,
@@ -154,6 +169,14 @@ fn retry_the_first_night(admin: web.Client, machine: web.Client) {
 
   [open] = upload_night(admin, machine, 1, 2, 50).regressions else panic("one benchmark slowed")
   if open.since_run_id != "night-2" { panic("it has been slow since the second night") }
+}
+
+fn withdraw_the_first_night(admin: web.Client) {
+  began = Clock.monotonic()
+  body = web.Body.bytes("application/json", `{"reason":"a faster machine"}`)
+  _ = admin.request("/runs/night-1/withdrawal", web.Request { method: "POST", body })
+  if not list_of(admin, "nightly").regressions.is_empty() { panic("nothing has slowed since") }
+  Log.line("the withdrawal of night 1 was listed after {Clock.monotonic() - began}")
 }
 
 fn main() {
@@ -200,8 +223,10 @@ fn main() {
 
   if list_of(admin, "arm").run_id != "slower" { panic("the list is of the latest run") }
 
+  withdraw_the_largest(admin)
   accept_the_most(admin, machine)
   retry_the_first_night(admin, machine)
+  withdraw_the_first_night(admin)
 
   // On Windows, :term is a kill.
   stopped = exec.stop(server, :term, 10s)
