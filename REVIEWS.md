@@ -1,5 +1,42 @@
 # Reviews
 
+## 2027-01-07, at 1890220
+
+**One bug found, of speed.** This review looked where the one below didn't, all on the built server:
+- Each data file cut, changed or removed, after a kill and after a clean stop. Writes that fail and
+  then work again, and the data folder moved or replaced while in use.
+- Data from the build at e31806b, and going back to that build, which is refused.
+- 1,000 machines uploading at once with 768 MB, and 50 acceptances of 1,000, eight at a time.
+- Files of 32 MiB with tiny, blank, quoted or very wide rows, and forms that are chunked, reordered or
+  have a part twice. Names with control characters, classes whose names begin alike, paging during
+  uploads, idempotency keys, exponents in `time_ns`, and odd floors.
+- Years of nights whose benchmarks differ from one night to the next.
+
+### Bug: a retry takes minutes, not seconds, if a large suite has a part that alternates
+- **Input.** One class has `r1` to `r365`, of one shard each, with every timing 100. Each run has
+  `core0` to `core34999`. The odd runs add `odd0` to `odd12999`, and the even ones `even0` to
+  `even12999`. So a run has 48,000 names, which is within the limit. Once the list is ready, send
+  `r365`'s file again as attempt 2, and read the list until it gives 200.
+- **The right answer** is the empty list, within seconds. With 12,500 in place of 13,000, which is 1%
+  fewer rows, the same steps take 5 s. Retries are routine, and README.md limits only a run's names.
+- **What it did.** The list got 409 `comparing` for 205 s, and was then right. Withdrawing `r365` took
+  218 s. Two suites that take turns on one class did the same: a retry took 8 s with 30,000 names in
+  each, and 187 s with 31,000.
+
+Gap 2 below is that a retry goes through the whole history. This is that same history taking 40 times
+as long as one of nearly its size.
+
+### For the owner to decide
+1. **Recovering from a stolen login leaves the thief's withdrawals and acceptances in force.** The
+   first admin withdraws a run that went from 100 to 130, and accepts such a slowdown in another class.
+   After a restart with a new `ADMIN_NAME`, both lists are still empty, and neither record shows who
+   made it. That follows NOTES.md, but README.md's steps only say to look over the keys. Should they
+   cover these too?
+2. **README.md says nothing of backups, and one kind of damage loses runs with only a line in the log.**
+   With 20 runs acknowledged, I killed the server and cut `state.1` to half of its contents. It started,
+   and served 10 runs. A crash alone didn't do that, but an unfinished copy of the folder could. All
+   other damage that I tried was harmless, stopped the start or got 500.
+
 ## 2027-01-07, at 9ccfa37
 
 **No bug found.** All of this was tried on the built server:
