@@ -182,20 +182,58 @@ test "a withdrawal needs a reason of 1 to 500 bytes and nothing else, and a seco
   })
 }
 
-test "an acceptance stands if its run is withdrawn, and still excuses only what the admin saw" {
+// Accepts the regressions once the list is ready, and returns the acceptance's id.
+fn Lab.accept(self, entries: [(Text, Text, Text)]) -> Text {
+  wait(1s)
+  lab.accept(@admin, entries).text_at("id")
+}
+
+test "a time that was accepted from a withdrawn run hides nothing, until the run is restored" {
+  with_lab(it => {
+    it.upload_runs(["sort,100", "sort,130", "sort,300"])
+    id = it.accept([("sort", "r3", "300")])
+    accepted = it.viewer.get("/classes/arm/acceptances")
+    expect accepted.text_at("acceptances.0.id") == id
+
+    it.withdraw("r3")
+    expect it.list() == ["sort since r2: 130 in r2, from 100 in r1"]
+    expect it.viewer.get(list_path).text_at("run_id") == "r2"
+    it.upload(Form { run_id: "r4", rows: "sort,250" })
+    expect it.list() == ["sort since r2: 250 in r4, from 100 in r1"]
+    expect it.viewer.get("/classes/arm/acceptances").body == accepted.body
+
+    it.restore("r3")
+    expect it.has_empty_list_at("r4")
+    expect it.viewer.get("/classes/arm/acceptances").body == accepted.body
+  })
+}
+
+test "the rest of an acceptance counts while one of its runs is withdrawn, and it can be undone" {
+  with_lab(it => {
+    it.upload_runs(["a,100\nb,100", "a,130\nb,130", "a,130"])
+    id = it.accept([("a", "r3", "130"), ("b", "r2", "130")])
+    it.withdraw("r3")
+    a = "a since r2: 130 in r2, from 100 in r1"
+    expect it.list() == [a]
+    kill()
+    start([])
+    expect it.list() == [a]
+
+    expect it.admin.delete("/classes/arm/acceptances/{id}").status() == 204
+    it.restore("r3")
+    expect it.list()
+      == ["a since r2: 130 in r3, from 100 in r1", "b since r2: 130 in r2, from 100 in r1"]
+  })
+}
+
+test "an acceptance stands if another run is withdrawn, and still excuses only what the admin saw" {
   with_lab(it => {
     it.upload_runs(["sort,100", "sort,130"])
-    wait(1s)
-    id = lab.accept(it.admin, [("sort", "r2", "130")]).text_at("id")
-    it.withdraw("r2")
+    _ = it.accept([("sort", "r2", "130")])
     it.upload(Form { run_id: "r3", rows: "sort,130" })
-    expect it.has_empty_list_at("r3")
-
-    it.upload(Form { run_id: "r1", attempt: "2", rows: "sort,200" })
+    it.withdraw(each("r1", "r3"))
     it.upload(Form { run_id: "r4", rows: "sort,150" })
     expect it.list() == ["sort since r4: 150 in r4, from 130 in r2"]
-    expect it.admin.delete("/classes/arm/acceptances/{id}").status() == 204
-    expect it.has_empty_list_at("r4")
   })
 }
 
