@@ -6,6 +6,7 @@ import ./regressions { Draft, Portions }
 import ./results { Nanoseconds, Results, Timings }
 import ./shards { Upload }
 import ./state { Acceptance, Accepted }
+import ./tracks { Mark }
 import ./withdrawals
 
 type RunNumber = Int where 0 <= it < 100
@@ -44,6 +45,7 @@ type Step =
   | undo(Choice)
   | withdraw_recent(Choice)
   | withdraw_any(RunNumber)
+  | withdraw_accepted(Choice)
   | restore(Choice)
 
 data World {
@@ -136,6 +138,16 @@ fn World.withdraw(edit self, run: RunNumber) {
   if is_known { _ = @withdrawn.push_unique(run) }
 }
 
+// This doesn't go by the model, and also covers the benchmarks that aren't on the list.
+fn World.expect_no_trace_of_withdrawn_runs(self) {
+  for track in @state.tracks.all().values() {
+    marks: List<Mark?> = [track.reference, track.latest, track.streak?.slowest]
+    for mark in marks.filter_map(it => it) {
+      expect not @withdrawn.any(run => @state.run_id_at(mark.run) == "r{run}")
+    }
+  }
+}
+
 fn World.take_step(edit self, step: Step) {
   match step {
     :new_run(sent) => {
@@ -156,6 +168,10 @@ fn World.take_step(edit self, step: Step) {
     }
     :withdraw_recent(choice) => @withdraw(@run_count - 1 - choice)
     :withdraw_any(run) => @withdraw(run % @run_count)
+    :withdraw_accepted(choice) => if not @standing.is_empty() {
+      run_id = @standing[choice % @standing.size].1.run_id
+      @withdraw(run_id[1..].to_int() else panic("an id is a letter and a number"))
+    }
     :restore(choice) => if choice < @withdrawn.size {
       run = @withdrawn.remove(@withdrawn.size - 1 - choice)
       expect withdrawals.restore(edit @state, "r{run}", Moment.epoch()) is not none
@@ -169,6 +185,7 @@ fn World.take_step(edit self, step: Step) {
     return
   }
 
+  @expect_no_trace_of_withdrawn_runs()
   expect view.run_id == latest_id
   expect json.encode(view.regressions) == json.encode(@expected())
 }

@@ -207,14 +207,13 @@ data Timed { run_id: Text, time: Nanoseconds }
 
 fn regression(benchmark: Str, runs: [Counted], accepted: [Accepted], floor: Floor) -> Regression? {
   var reference: Timed? = none, latest: Timed? = none, since: Text? = none, row = List<Timed>()
-  for run in runs {
+  for run in runs.filter(it => not it.is_withdrawn) {
     if accepted.last_where(it => it.benchmark == benchmark and it.run_id == run.id) is some(last) {
       reference = Timed { run_id: run.id, time: last.time_ns }
       since = none
       row.clear()
     }
 
-    if run.is_withdrawn { continue }
     summary = run.timed.get(benchmark) else continue
     now = Timed { run_id: run.id, time: summary.time_ns }
     latest = now
