@@ -1,5 +1,5 @@
 // Who is let in after any series of starts. These run the real server, as src/main.tests does.
-import server/scenarios { TestClient, power_loss, set_disk_fault, start, wait }
+import server/scenarios { TestClient, kill, power_loss, send_sigterm, set_disk_fault, start, wait }
 import ./lab { Form, new_key, send, try_login }
 import ./main
 
@@ -100,10 +100,16 @@ test "whatever fails during a start, the old admin is shut out just if the new o
   })
 }
 
-test "a server whose disk is full still starts, and keeps its admin" {
+test "a server whose disk is full still starts, and keeps its admin, however it was stopped" {
   scenarios.run(main.main, settings: lab.admin_settings, () => {
     first = lab.log_in()
     set_disk_fault(:full)
+    match each("sigterm", "kill", "power loss") {
+      "sigterm" => send_sigterm()
+      "kill" => kill()
+      else => power_loss()
+    }
+
     start([])
     expect first.get("/runs").status() == 200
   })
