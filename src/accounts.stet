@@ -14,10 +14,15 @@ import ./state { database }
 pub fn set_up_admin() {
   members.add_admin_from_env("ADMIN_NAME", "ADMIN_PASSWORD", database, role: admin_role)
   name = settings.text("ADMIN_NAME") else return
+  kept = database.members().by_name(name) else return
+  others = database.members().list().items.filter(member => member.id != kept.id)
+
+  // On a full disk, even a change that saves nothing may fail, and that would end the start.
+  if others.is_empty() { return }
+
   database.change(rules.no_caller(), (_, tx) => {
-    kept = tx.members.by_name(name) else return
     tx.allow_when_full()
-    for other in tx.members.list().items.filter(member => member.id != kept.id) {
+    for other in others {
       members.remove_account(edit tx, other.id, members.allowed_by_app(), database)
     }
   })
