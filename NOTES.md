@@ -1,9 +1,7 @@
 # Notes
 
 ## Open questions about the spec
-- Should withdrawing a run also set aside the acceptances that name it? The ticket doesn't say, so they
-  stand, as they do for a run that goes over the limit, and rules 11 and 12 hold as they did. So a time
-  that was accepted from a bad run stays the reference until the admin undoes that acceptance.
+None.
 
 ## What must always hold
 1. The result that's kept for a shard is the one from its highest attempt, whatever order the
@@ -28,7 +26,8 @@
     lost, and neither changes a verdict.
 13. A new latest run costs no more as its class's history grows.
 14. A withdrawn run has no verdicts, is no run's baseline, and its timings don't count toward its
-    class's list of regressions. No upload brings it back.
+    class's list of regressions. No time from it is ever a benchmark's reference, accepted or not. No
+    upload brings it back.
 15. Only the admin withdraws or restores a run. No acknowledged withdrawal or restoring is lost, even
     after a crash, and neither ever removes or changes a shard.
 
@@ -82,9 +81,12 @@
 - A run that lacks a benchmark changes nothing for it, and doesn't break a row. So one that's open
   and is never timed again stays on the list until it's accepted.
 - An acceptance takes effect just before the run that it names is judged: the benchmark closes, its
-  count restarts, and the accepted time is its reference. That stands whatever a retry or a withdrawal
-  does to that run or to earlier ones, so the list may give a withdrawn run as a `reference_run_id`. Of
-  two acceptances of a benchmark at one run, the later wins.
+  count restarts, and the accepted time is its reference. That stands if the run is retried or goes
+  over the limit, and whatever happens to other runs. Of two acceptances of a benchmark at one run, the
+  later wins.
+- While a run is withdrawn, each accepted regression that names it has no effect on the list. The rest
+  of that acceptance still counts, and it's still listed and can be undone. Restoring the run puts it
+  back in force.
 - A class with no run that counts has no list, so accepting gets 409 `not_open`. Listing its
   acceptances works, even if the class is unknown.
 - An acceptance's id only works under its own class. An undone one is no longer listed.

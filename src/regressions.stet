@@ -27,15 +27,20 @@ pub data Portions {
   batch: Count = 2_000,
 }
 
+// Raise this if tracks that an earlier build saved won't do, and they're then worked out again.
+const version = 1
+
 // Returns the class's progress, or none if its tracks have to start over.
 pub fn progress_at(state: State, class: MachineClass, floor: Floor) -> Progress? {
   progress = try state.progress.get(class)
-  if progress.floor == floor { progress } else { none }
+  if progress.floor == floor and progress.version == version { progress } else { none }
 }
 
 // Whether the class's tracks have been through each of its complete runs, at this floor.
 pub spec fn is_caught_up(state: State, class: MachineClass, floor: Floor) -> Bool {
-  through = if state.progress.row(class) is some(done) and done.floor == floor {
+  through = if state.progress.row(class) is some(done)
+      and done.floor == floor
+      and done.version == version {
     done.through
   } else {
     0
@@ -79,7 +84,7 @@ pub fn note_change(edit state: State, id: RunId) {
 pub fn clear(edit state: State, class: MachineClass, floor: Floor, portions: Portions) {
   removed = state.tracks.remove_range(:under(class), portions.batch)
   if removed.size < portions.batch {
-    state.progress.put(class, Progress { floor })
+    state.progress.put(class, Progress { floor, version })
   } else {
     state.progress.remove(class)
   }
@@ -105,22 +110,19 @@ pub fn draft(state: State, class: MachineClass, floor: Floor, portions: Portions
   while shards_read < portions.shards {
     (id, run) = next_complete(state.runs, class, end.through) else break
 
-    // A withdrawn run has no timings that count, but it's still visited for its acceptances.
-    counted = if run.is_withdrawn() { none } else { results_of(state, id) }
-    if counted is some(timed) {
-      track_count = changed.size + timed.count((name, _) => not changed.has(name))
-      if track_count > portions.tracks and not revisions.is_empty() { break }
-      end.latest_run_id = id
+    // Neither a withdrawn run's timings count, nor the times that were accepted from it.
+    if not run.is_withdrawn() {
+      counted = results_of(state, id)
+      if counted is some(timed) {
+        track_count = changed.size + timed.count((name, _) => not changed.has(name))
+        if track_count > portions.tracks and not revisions.is_empty() { break }
+        end.latest_run_id = id
+      }
+
+      accepted = acceptances.times_at(state, id)
+      add_run(edit changed, state, run, accepted, counted else Results(), floor)
     }
 
-    add_run(
-      edit changed,
-      state,
-      run,
-      acceptances.times_at(state, id),
-      counted else Results(),
-      floor,
-    )
     end = Progress { ..end, through: run.start_order, reach: max(end.reach, run.start_order) }
     revisions.push((id, run.revision))
     shards_read += run.shard_count()
@@ -167,8 +169,7 @@ fn add_run(
     advance(edit changed, state, run, name, accepted.get(name), timings, floor)
   }
 
-  // An acceptance stands even if its run no longer has the benchmark, is over the limit or is
-  // withdrawn.
+  // An acceptance stands even if its run no longer has the benchmark, or is over the limit.
   for name, time in accepted {
     invariant every other: Name {
       was = track_in(old changed, state, run, other)

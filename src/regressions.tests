@@ -1,6 +1,6 @@
 import ./results { Results, Timing, Timings }
 import ./shards { Upload }
-import ./state { Attempt, ShardNumber }
+import ./state { Acceptance, Accepted, Attempt, ShardNumber }
 import ./tracks { Mark }
 import ./withdrawals { restore, withdraw }
 
@@ -162,4 +162,25 @@ test "a draft is dropped if its run is withdrawn or restored meanwhile" {
   without_run = draft_of(state)
   _ = restore(edit state, "r2", Moment.epoch())
   expect not save(edit state, without_run, 0)
+}
+
+test "tracks from a build that let a withdrawn run's acceptance stand are worked out again" {
+  var state = after_first_run()
+  upload(edit state, "r2", 130)
+  upload(edit state, "r3", 300)
+  _ = catch_up(edit state)
+  seen = Accepted { benchmark: "a", run_id: "r3", time_ns: 300 }
+  made = Acceptance { accepted_at: Moment.epoch(), reason: "meant", regressions: [seen] }
+  acceptances.accept(edit state, "arm", "1", made, floor: 2)
+  _ = withdraw(edit state, "r3", "hot", Moment.epoch())
+  upload(edit state, "r4", 250)
+
+  // This is what that build saved.
+  (accepted, latest) = (Mark { run: 3, time: 300 }, Mark { run: 4, time: 250 })
+  state.tracks.put(("arm", "a"), Track { reference: accepted, latest })
+  state.progress.put("arm", Progress { floor: 2, through: 4, reach: 4, latest_run_id: "r4" })
+
+  _ = catch_up(edit state)
+  expect track_of_each(state)
+    == Track { reference: Mark { run: 1, time: 100 }, latest, open_since: 2 }
 }

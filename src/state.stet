@@ -97,6 +97,7 @@ pub data Progress {
   through: Int = 0,  // Every track has been through the complete runs up to this `start_order`.
   reach: Int = 0,  // Tracks are saved in batches, so some may have got as far as this.
   latest_run_id: RunId? = none,  // the last run up to `through` that counts toward the list
+  version: Int = 0,  // of the rules that the tracks were worked out by
 } where through <= reach
 
 pub data TrackIndexes { open: store.Index<MachineClass> }
