@@ -184,3 +184,19 @@ test "tracks from a build that let a withdrawn run's acceptance stand are worked
   expect track_of_each(state)
     == Track { reference: Mark { run: 1, time: 100 }, latest, open_since: 2 }
 }
+
+test "a retry, a withdrawal or a restoring of the last complete run has no other run read" {
+  var state = after_first_run()
+  for id in ["r2", "r3"] { upload(edit state, id, 100) }
+  upload(edit state, "incomplete", 100, shard_count: 2)
+  _ = catch_up(edit state)
+
+  for attempt in 2..=3 {
+    upload(edit state, "r3", 130, attempt)
+    expect catch_up(edit state) == ["r3"] and track_of_each(state).open_since == 3
+    _ = withdraw(edit state, "r3", "hot", Moment.epoch())
+    expect catch_up(edit state) == ["r3"] and track_of_each(state).latest.run == 2
+    _ = restore(edit state, "r3", Moment.epoch())
+    expect catch_up(edit state) == ["r3"] and track_of_each(state).open_since == 3
+  }
+}

@@ -237,6 +237,36 @@ test "an acceptance stands if another run is withdrawn, and still excuses only w
   })
 }
 
+test "a run that's retried or withdrawn takes back the reference that it set" {
+  with_lab(it => {
+    for i, time in [100, 90, 90, 90] {
+      it.upload(Form { run_id: "r{i + 1}", rows: "sort,{time}" })
+      expect it.list().is_empty()
+    }
+
+    it.upload(Form { run_id: "r4", attempt: "2", rows: "sort,100" })
+    expect it.list().is_empty()
+    if each(false, true) {
+      kill()
+      start([])
+    }
+
+    it.upload(Form { run_id: "r4", attempt: "3", rows: "sort,130" })
+    expect it.list() == ["sort since r4: 130 in r4, from 100 in r1"]
+    it.upload(Form { run_id: "r4", attempt: "4", rows: "sort,90" })
+    expect it.list().is_empty()
+    it.upload(Form { run_id: "r5", rows: "sort,100" })
+    expect it.list() == ["sort since r5: 100 in r5, from 90 in r2"]
+
+    it.withdraw("r5")
+    expect it.has_empty_list_at("r4")
+    it.withdraw("r4")
+    expect it.has_empty_list_at("r3")
+    it.restore("r5")
+    expect it.has_empty_list_at("r5")
+  })
+}
+
 // Run r2 is the bad one. While it counts, r3's "sort" is flagged, and "hash" is open.
 fn Lab.upload_with_bad_run(self) {
   @upload_runs(["sort,100\nhash,100", "sort,70\nhash,130", "sort,100"])
