@@ -64,6 +64,24 @@ fn World.floor_percent(self) -> Floor { verdicts.Percent.units(@floor.hundredths
 
 fn World.is_behind(self) -> Bool { regressions.is_behind(@state, "arm", @floor_percent()) }
 
+// Returns the complete runs that the background has yet to read, or to read again.
+fn World.unread(self) -> List<RunId> {
+  through = regressions.progress_at(@state, "arm", @floor_percent())?.through else 0
+  @state.runs.all_by(it => it.complete).after(("arm", through)).keys()
+}
+
+// Makes a change to a run. Unless it's a complete run with a later one, that has to cost no more
+// than a new run would, wherever the background has got to.
+fn World.change(edit self, run: RunNumber, change: fn(edit State, RunId)) {
+  id: RunId = "r{run}"
+  unread = @unread()
+  change(edit @state, id)
+  complete = @state.runs.all_by(it => it.complete).keys()
+  if complete.last() == id or not complete.has(id) {
+    expect @unread().all(other => other == id or unread.has(other))
+  }
+}
+
 fn World.upload(edit self, sent: Sent) {
   var timed = Results()
   for name, summary in model.summaries(sent.rows()) {
@@ -80,12 +98,16 @@ fn World.upload(edit self, sent: Sent) {
     results: timed,
   }
 
-  expect shards.receive(edit @state, upload, Moment.epoch()) is (:stored, _)
+  @change(sent.run, (state, _) => {
+    expect shards.receive(edit state, upload, Moment.epoch()) is (:stored, _)
+  })
+
   @log.push(sent)
 }
 
 // Takes the background's next step. Anything else may happen between two of these.
 fn World.work(edit self) {
+  unread = @unread()
   if @saving.take() is some((draft, batch)) {
     is_saved = regressions.save(edit @state, draft, batch)
     if is_saved and batch + 1 < draft.batch_count() { @saving = (draft, batch + 1) }
@@ -96,6 +118,8 @@ fn World.work(edit self) {
   } else {
     regressions.clear(edit @state, "arm", @floor_percent(), @portions)
   }
+
+  expect @unread().all(id => unread.has(id))
 }
 
 fn World.counted(self) -> List<Counted> {
@@ -133,8 +157,11 @@ fn World.accept(edit self, choice: Choice) {
 }
 
 fn World.withdraw(edit self, run: RunNumber) {
-  is_known = withdrawals.withdraw(edit @state, "r{run}", "hot", Moment.epoch()) is not none
-  expect is_known == @log.any(sent => sent.run == run)
+  is_known = @log.any(sent => sent.run == run)
+  @change(run, (state, id) => {
+    expect (withdrawals.withdraw(edit state, id, "hot", Moment.epoch()) is not none) == is_known
+  })
+
   if is_known { _ = @withdrawn.push_unique(run) }
 }
 
@@ -174,7 +201,9 @@ fn World.take_step(edit self, step: Step) {
     }
     :restore(choice) => if choice < @withdrawn.size {
       run = @withdrawn.remove(@withdrawn.size - 1 - choice)
-      expect withdrawals.restore(edit @state, "r{run}", Moment.epoch()) is not none
+      @change(run, (state, id) => {
+        expect withdrawals.restore(edit state, id, Moment.epoch()) is not none
+      })
     }
   }
 
