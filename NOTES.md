@@ -24,7 +24,8 @@ None.
     time by more than the band is open again.
 12. Only the admin accepts a regression or undoes that. No acknowledged acceptance or undoing is
     lost, and neither changes a verdict.
-13. A new latest run costs no more as its class's history grows.
+13. A new latest run costs no more as its class's history grows, and nor does retrying, withdrawing or
+    restoring the class's complete run that started last, however often, and even after a restart.
 14. A withdrawn run has no verdicts, is no run's baseline, and its timings don't count toward its
     class's list of regressions. No time from it is ever a benchmark's reference, accepted or not. No
     upload brings it back.

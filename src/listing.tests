@@ -230,7 +230,7 @@ test "a list that's shown is the model's, however the work is cut up or interrup
   rounds: [Round; 20],
   sizes: [Portion; 3],
 ) {
-  var world = World { portions: Portions { shards: sizes[0], tracks: sizes[1], batch: sizes[2] } }
+  var world = World { portions: portions_of(sizes) }
   for Round { runs, steps, accepted } in rounds {
     for sent in runs.filter_map(it => it) { world.take_step(:new_run(sent)) }
     for (pause, step) in steps {
@@ -240,5 +240,45 @@ test "a list that's shown is the model's, however the work is cut up or interrup
 
     world.take_step(:catch_up)
     if accepted is some(choice) { world.take_step(:accept(choice)) }
+  }
+}
+
+type LastRunStep = retry(Sent) | withdraw | restore | accept(Choice) | new_run(Sent)
+
+// After each step, the background takes a few of its own. It may then restart with other portions.
+data Burst { steps: [(LastRunStep, Pause, [Portion; 3]?); 4] }
+
+fn portions_of(sizes: [Portion; 3]) -> Portions {
+  Portions { shards: sizes[0], tracks: sizes[1], batch: sizes[2] }
+}
+
+// The list would only show a wrong track once a later run had opened it.
+test "however often the last run changes, the tracks are those that starting over would give" (
+  bursts: [Burst; 15],
+) {
+  var world = World { portions: Portions { batch: 1 } }
+  for burst in bursts {
+    for (step, pause, restart) in burst.steps {
+      world.take_step(match step {
+        :retry(sent) => :upload_to_recent(Sent { ..sent, run: 0 })
+        :withdraw => :withdraw_recent(0)
+        :restore => :restore(0)
+        :accept(choice) => :accept(choice)
+        :new_run(sent) => :new_run(sent)
+      })
+
+      for _ in 0..pause { world.work() }
+      if restart is some(sizes) {
+        world.take_step(:crash)
+        world.portions = portions_of(sizes)
+      }
+    }
+
+    world.take_step(:catch_up)
+    var afresh = copy world
+    afresh.portions = Portions {}
+    afresh.state.progress.remove("arm")
+    afresh.take_step(:catch_up)
+    expect world.state.tracks.all().to_list() == afresh.state.tracks.all().to_list()
   }
 }

@@ -1,8 +1,9 @@
 // Keeping each class's tracks up to date with its runs.
 //
-// A new latest run only touches the tracks of its own benchmarks. Anything that changes the past
-// removes the class's `Progress`, and its tracks are then cleared and worked out from its first
-// run.
+// A new latest run only touches the tracks of its own benchmarks, and those that it replaces are
+// kept. So if that run changes, it's taken again from those, and no other is read. Anything that
+// changes the earlier past removes the class's `Progress`, and its tracks are then cleared and
+// worked out from its first run.
 //
 // Only one task may call `clear`, `draft` and `save`, since a draft builds on the tracks that it
 // read.
@@ -10,7 +11,7 @@ import ./acceptances
 import ./baselines { is_complete_after, next_complete }
 import ./pooling { results_of }
 import ./results { Name, Results, Timing, Timings }
-import ./state { MachineClass, Progress, Run, RunId, State }
+import ./state { MachineClass, Progress, Replaced, Run, RunId, State }
 import ./tracks { Track }
 import ./verdicts { Floor }
 
@@ -28,7 +29,7 @@ pub data Portions {
 }
 
 // Raise this if tracks that an earlier build saved won't do, and they're then worked out again.
-const version = 1
+const version = 2
 
 // Returns the class's progress, or none if its tracks have to start over.
 pub fn progress_at(state: State, class: MachineClass, floor: Floor) -> Progress? {
@@ -75,8 +76,17 @@ pub fn classes_behind(state: State, floor: Floor) -> List<MachineClass> {
 pub fn note_change(edit state: State, id: RunId) {
   run = state.runs.get(id) else panic("only a stored run changes")
   progress = state.progress.get(run.machine_class) else return
-  if run.is_complete() and run.start_order <= progress.reach {
+  if not run.is_complete() { return }
+
+  if run.start_order < progress.reach {
     state.progress.remove(run.machine_class)
+  } else if run.start_order == progress.through {
+    through = run.start_order - 1
+    state.progress.put(run.machine_class, Progress {
+      ..progress,
+      through,
+      latest_run_id: progress.previous_run_id,
+    })
   }
 }
 
@@ -90,13 +100,16 @@ pub fn clear(edit state: State, class: MachineClass, floor: Floor, portions: Por
   }
 }
 
+// A benchmark's track as it's to be saved, and as it was before the run that made it so.
+data Update { now: Track?, was: Track? = none }
+
 // What a class's next runs do to its tracks. It's worked out from a snapshot, outside any change.
 pub type Draft {
   class: MachineClass,
   from: Int,                      // the class's `through` before these runs
   revisions: List<(RunId, Int)>,  // of the runs that it read, in order
   end: Progress,
-  batches: List<List<(Name, Track)>>,
+  batches: List<List<(Name, Update)>>,
 }
 
 pub fn Draft.batch_count(self) -> Size { @batches.size }
@@ -106,9 +119,24 @@ pub fn Draft.batch_count(self) -> Size { @batches.size }
 pub fn draft(state: State, class: MachineClass, floor: Floor, portions: Portions) -> Draft? {
   start = try progress_at(state, class, floor)
   var end = copy start, revisions = List<(RunId, Int)>()
-  var changed = Map<Name, Track>(), shards_read = 0
-  while shards_read < portions.shards {
+  var changed = Map<Name, Update>(), shards_read = 0, batch_size: Int = portions.batch
+
+  // The run at `reach` has changed or was saved only in part, so what it did is taken back first.
+  // These lead the draft's batches, which are no smaller than the rows. So by the time that a batch
+  // overwrites the row with its number, each track that the row was for has been saved again.
+  is_redo = start.through < start.reach
+  if is_redo {
+    for row in state.replaced.all().under(class) {
+      replaced = row.value()
+      batch_size = max(batch_size, replaced.size)
+      for it in replaced { changed[it.benchmark] = Update { now: it.track } }
+    }
+  }
+
+  // A redo goes no further than that run, since `replaced` can only be for one.
+  while shards_read < portions.shards and not (is_redo and end.through == start.reach) {
     (id, run) = next_complete(state.runs, class, end.through) else break
+    var latest_run_id = copy end.latest_run_id
 
     // Neither a withdrawn run's timings count, nor the times that were accepted from it.
     if not run.is_withdrawn() {
@@ -116,23 +144,34 @@ pub fn draft(state: State, class: MachineClass, floor: Floor, portions: Portions
       if counted is some(timed) {
         track_count = changed.size + timed.count((name, _) => not changed.has(name))
         if track_count > portions.tracks and not revisions.is_empty() { break }
-        end.latest_run_id = id
+        latest_run_id = id
       }
 
       accepted = acceptances.times_at(state, id)
       add_run(edit changed, state, run, accepted, counted else Results(), floor)
     }
 
-    end = Progress { ..end, through: run.start_order, reach: max(end.reach, run.start_order) }
+    end = Progress {
+      ..end,
+      through: run.start_order,
+      reach: max(end.reach, run.start_order),
+      latest_run_id,
+      previous_run_id: end.latest_run_id,
+    }
+
     revisions.push((id, run.revision))
     shards_read += run.shard_count()
   }
 
-  Draft { class, from: start.through, revisions, end, batches: in_batches(changed, portions.batch) }
+  Draft { class, from: start.through, revisions, end, batches: in_batches(changed, batch_size) }
 }
 
-spec fn track_in(changed: Map<Name, Track>, state: State, run: Run, name: Name) -> Track? {
-  changed.get(name) else state.tracks.row((run.machine_class, name))
+spec fn track_in(changed: Map<Name, Update>, state: State, run: Run, name: Name) -> Track? {
+  if changed.get(name) is some(update) {
+    update.now
+  } else {
+    state.tracks.row((run.machine_class, name))
+  }
 }
 
 spec fn after_run(was: Track?, run: Run, accepted: Timing?, now: Timings?, floor: Floor) -> Track? {
@@ -142,7 +181,7 @@ spec fn after_run(was: Track?, run: Run, accepted: Timing?, now: Timings?, floor
 
 // Takes the tracks through one run. Those that aren't in `changed` are as they're stored.
 fn add_run(
-  edit changed: Map<Name, Track>,
+  edit changed: Map<Name, Update>,
   state: State,
   run: Run,
   accepted: Map<Name, Timing>,
@@ -186,7 +225,7 @@ fn add_run(
 }
 
 fn advance(
-  edit changed: Map<Name, Track>,
+  edit changed: Map<Name, Update>,
   state: State,
   run: Run,
   name: Name,
@@ -194,21 +233,25 @@ fn advance(
   now: Timings?,
   floor: Floor,
 ) {
-  was = changed.get(name) else state.tracks.get((run.machine_class, name))
+  was = if changed.get(name) is some(update) {
+    update.now
+  } else {
+    state.tracks.get((run.machine_class, name))
+  }
 
   // An earlier draft may have been saved in part.
   if was is some(track) and track.latest.run >= run.start_order { return }
   if tracks.advance(was, run.start_order, accepted, now, floor) is some(next) {
-    changed[name] = next
+    changed[name] = Update { now: next, was }
   }
 }
 
 // There's always a last batch, even if it's empty, since saving that records the progress.
-fn in_batches(take changed: Map<Name, Track>, size: Count) -> List<List<(Name, Track)>> {
-  var batches = List<List<(Name, Track)>>(), batch = List<(Name, Track)>()
-  for name, track in take changed {
+fn in_batches(take changed: Map<Name, Update>, size: Int) -> List<List<(Name, Update)>> {
+  var batches = List<List<(Name, Update)>>(), batch = List<(Name, Update)>()
+  for name, update in take changed {
     if batch.size == size { batches.push(replace(edit batch, [])) }
-    batch.push((name, track))
+    batch.push((name, update))
   }
 
   batches.push(batch)
@@ -234,12 +277,32 @@ fn Draft.is_current(self, state: State) -> Bool {
 pub fn save(edit state: State, finished: Draft, batch: Int) -> Bool {
   if not finished.is_current(state) { return false }
 
-  for (name, track) in finished.batches[batch] { state.tracks.put((finished.class, name), track) }
+  (class, reach) = (finished.class, finished.end.reach)
+  if state.progress.get(class)?.reach != reach { forget_replaced(edit state, class, from: 0) }
+
+  var replaced = List<Replaced>()
+  for (benchmark, update) in finished.batches[batch] {
+    match update.now {
+      some(track) => state.tracks.put((class, benchmark), track)
+      none => state.tracks.remove((class, benchmark))
+    }
+
+    if update.now?.latest.run == reach { replaced.push(Replaced { benchmark, track: update.was }) }
+  }
+
+  state.replaced.put((class, batch), replaced)
   if batch == finished.batch_count() - 1 {
-    state.progress.put(finished.class, finished.end)
+    forget_replaced(edit state, class, from: batch + 1)
+    state.progress.put(class, finished.end)
   } else {
-    _ = state.progress.update(finished.class, progress => { progress.reach = finished.end.reach })
+    _ = state.progress.update(class, progress => { progress.reach = reach })
   }
 
   true
+}
+
+fn forget_replaced(edit state: State, class: MachineClass, from: Int) {
+  for key in state.replaced.all().under(class).from((class, from)).keys() {
+    state.replaced.remove(key)
+  }
 }

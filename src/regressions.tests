@@ -136,19 +136,19 @@ test "after a draft was saved in part, no run counts twice and no earlier run is
   expect track_of_each(state).reference == Mark { run: 1, time: 100 }
 }
 
-test "the tracks start over for a withdrawal or a restoring, but not for what comes between" {
+test "a run is read again for a withdrawal or a restoring, but not for what comes between" {
   var state = after_first_run()
   upload(edit state, "r2", 130)
   _ = catch_up(edit state)
   _ = withdraw(edit state, "r2", "hot", Moment.epoch())
-  expect catch_up(edit state) == ["r1", "r2"] and track_of_each(state).open_since is none
+  expect catch_up(edit state) == ["r2"] and track_of_each(state).open_since is none
 
   _ = withdraw(edit state, "r2", "fan broke", Moment.epoch())
   upload(edit state, "r2", 150, attempt: 2)
   expect not is_behind(state, "arm", floor: 2)
 
   _ = restore(edit state, "r2", Moment.epoch())
-  expect catch_up(edit state) == ["r1", "r2"]
+  expect catch_up(edit state) == ["r2"]
   expect track_of_each(state).latest == Mark { run: 2, time: 150 }
 }
 
@@ -199,4 +199,15 @@ test "a retry, a withdrawal or a restoring of the last complete run has no other
     _ = restore(edit state, "r3", Moment.epoch())
     expect catch_up(edit state) == ["r3"] and track_of_each(state).open_since == 3
   }
+}
+
+test "a retry still counts if a new run follows it, and saving is cut short" {
+  var state = after_first_run()
+  upload(edit state, "r2", 130)
+  _ = catch_up(edit state)
+  upload(edit state, "r2", 100, attempt: 2)
+  upload(edit state, "r3", 130)
+  expect save(edit state, draft_of(state), 0)
+
+  expect catch_up(edit state) == ["r2", "r3"] and track_of_each(state).open_since == 3
 }

@@ -97,8 +97,12 @@ pub data Progress {
   through: Int = 0,  // Every track has been through the complete runs up to this `start_order`.
   reach: Int = 0,  // Tracks are saved in batches, so some may have got as far as this.
   latest_run_id: RunId? = none,  // the last run up to `through` that counts toward the list
+  previous_run_id: RunId? = none,  // the same, before the run at `through`
   version: Int = 0,  // of the rules that the tracks were worked out by
 } where through <= reach
+
+// A benchmark's track as it was before the run at its class's `reach`, or none if it had none.
+pub data Replaced { benchmark: Name, track: Track? }
 
 pub data TrackIndexes { open: store.Index<MachineClass> }
 
@@ -134,6 +138,8 @@ pub type State {
   pub runs_started: Int = 0,
   pub progress: store.Table<MachineClass, Progress> = store.Table(),
   pub tracks: store.Table<(MachineClass, Name), Track, store.OnDisk, TrackIndexes> = store.Table(),
+  // These have a row for each batch of tracks that was saved.
+  pub replaced: store.Table<(MachineClass, Int), List<Replaced>, store.OnDisk> = store.Table(),
   pub acceptances: store.Table<AcceptanceKey, Acceptance, store.OnDisk, AcceptanceIndexes> =
     store.Table(),
 }
@@ -185,6 +191,7 @@ pub State is saved_state.Stored {
       runs_started,
       progress,
       tracks: _,
+      replaced: _,
       acceptances,
     } = after
 
@@ -314,11 +321,13 @@ pub State is saved_state.Stored {
       run = new_run else return true
       done = progress.get(run.machine_class) else return true
       stays_withdrawn = run.is_withdrawn() and old_run is some(was) and was.is_withdrawn()
-      not run.is_complete() or stays_withdrawn or done.reach < run.start_order
+      not run.is_complete()
+        or stays_withdrawn
+        or (done.reach <= run.start_order and done.through < run.start_order)
     })
 
     kept_tracks = tx.keeps_rule(
-      "a class's tracks start over if a run that they've reached changes",
+      "a class's tracks go back or start over if a run that they've reached changes",
       tracked_runs_are_fixed,
     )
 

@@ -235,24 +235,29 @@ test "each comparable run is compared or due, and no other is due" {
   expect withdrawing_a([]) == rule and withdrawing_a(["a", "c"]) == rule
 }
 
-// Stores a retry of run "a", whose class's tracks have got this far.
-fn retrying_tracked_a(reach: Int, starts_over: Bool) -> Text? {
+// Stores a retry of run "a", and changes its class's progress from one to the other.
+fn retrying_tracked_a(was: Progress, now: Progress?) -> Text? {
   refusal_after(
-    state => state.progress.put("arm", Progress { floor: 2, reach }),
+    state => state.progress.put("arm", was),
     state => {
       state.shards.put(("a", 1), shard_of(attempt: 3))
       expect state.runs.update("a", run => { run.revision += 1 })
-      if starts_over { state.progress.remove("arm") }
+      match now {
+        some(progress) => state.progress.put("arm", progress)
+        none => state.progress.remove("arm")
+      }
     },
   )
 }
+
+fn having_got(through: Int, reach: Int) -> Progress { Progress { floor: 2, through, reach } }
 
 // Changes the reason of run "a", which its class's tracks have reached, and leaves them as they
 // are.
 fn changing_tracked_a(from: Reason?, to: Reason?) -> Text? {
   refusal_after(
     state => {
-      state.progress.put("arm", Progress { floor: 2, reach: 1 })
+      state.progress.put("arm", having_got(through: 1, reach: 1))
       set_reason(edit state, "a", from)
     },
     state => {
@@ -262,11 +267,14 @@ fn changing_tracked_a(from: Reason?, to: Reason?) -> Text? {
   )
 }
 
-test "a class's tracks start over if a run that they've reached changes" {
-  rule = "a class's tracks start over if a run that they've reached changes"
-  expect retrying_tracked_a(reach: 0, starts_over: false) is none
-  expect retrying_tracked_a(reach: 1, starts_over: true) is none
-  expect retrying_tracked_a(reach: 1, starts_over: false) == rule
+test "a class's tracks go back or start over if a run that they've reached changes" {
+  rule = "a class's tracks go back or start over if a run that they've reached changes"
+  (before_a, at_a, past_a) = (having_got(0, 0), having_got(1, 1), having_got(2, 2))
+  expect retrying_tracked_a(before_a, before_a) is none
+  expect retrying_tracked_a(at_a, none) is none and retrying_tracked_a(past_a, none) is none
+  expect retrying_tracked_a(at_a, having_got(through: 0, reach: 1)) is none
+  expect retrying_tracked_a(at_a, at_a) == rule
+  expect retrying_tracked_a(past_a, having_got(through: 0, reach: 2)) == rule
   expect changing_tracked_a(none, "hot") == rule and changing_tracked_a("hot", none) == rule
   expect changing_tracked_a("hot", "fan broke") is none
 }

@@ -46,3 +46,28 @@ test "whatever fails, the list catches up with a new run or a retry, and counts 
     }
   })
 }
+
+test "whatever fails, the tracks go back for a retry or a withdrawal of the last run" {
+  set_time_limit(5m)
+  is_withdrawal = each(false, true)
+  scenarios.run(main, settings: lab.admin_settings, () => {
+    admin = log_in()
+    machine = new_key(admin, "machine")
+    _ = send(machine, Form { run_id: "r1", rows: numbered_rows(0, 3, 100) })
+    _ = send(machine, Form { run_id: "r2", rows: numbered_rows(0, 3, 130) })
+    wait(1s)
+
+    retry = Form { run_id: "r2", attempt: "2", rows: "b1,100" }
+    simulate(() => {
+      _ = if is_withdrawal { lab.withdraw(admin, "r2") } else { send(machine, retry) }
+      wait(1s)
+    })
+
+    wait(2m)
+    is_changed = admin.get("/runs/r2").text_at("status") == "withdrawn"
+      or admin.get("/runs/r2/shards/1").int_at("attempt") == 2
+    list = admin.get("/classes/arm/regressions")
+    expect list.int_at("regressions.size") == if is_changed { 0 } else { 3 }
+    expect list.text_at("run_id") == if is_changed and is_withdrawal { "r1" } else { "r2" }
+  })
+}
