@@ -211,3 +211,50 @@ test "a retry still counts if a new run follows it, and saving is cut short" {
 
   expect catch_up(edit state) == ["r2", "r3"] and track_of_each(state).open_since == 3
 }
+
+// Each run has the fixed benchmarks and the next of the sets, dealt out among its shards.
+data Suite { fixed: Int, set_size: Int, sets: Int, shard_count: ShardNumber, runs: Int }
+
+fn Suite.different(self) -> Int { @fixed + @set_size * @sets }
+
+fn Suite.upload(self, edit state: State, run: Int) {
+  var parts = List.filled(@shard_count, Results())
+  for i in 0..@fixed + @set_size {
+    name: Name = if i < @fixed { "{i}" } else { "{i}-{run % @sets}" }
+    parts[i % @shard_count][name] = Timings { fastest: 100, slowest: 100 }
+  }
+
+  for i, timed in take parts {
+    sent = Upload {
+      run_id: "r{run}",
+      machine_class: "arm",
+      shard: i + 1,
+      shard_count: @shard_count,
+      attempt: 1,
+      results: timed,
+    }
+
+    expect shards.receive(edit state, sent, Moment.epoch()) is (:stored, _)
+  }
+}
+
+// Returns how many times a track is saved as the class is taken through its whole history. That
+// costs far more than reading a result does.
+fn Suite.saves(self, portions: Portions) -> Int {
+  var state = State.empty(), saves = 0
+  for run in 0..@runs { @upload(edit state, run) }
+  clear(edit state, "arm", floor: 2, portions)
+  while is_behind(state, "arm", floor: 2) {
+    made = draft_of(state, portions)
+    for batch in 0..made.batch_count() { expect save(edit state, made, batch) }
+    saves += made.batches.sum(batch => batch.size)
+  }
+
+  saves
+}
+
+test "a large suite with a part that alternates has each track saved once" {
+  set_time_limit(2m)
+  suite = Suite { fixed: 35_000, set_size: 13_000, sets: 2, shard_count: 1, runs: 4 }
+  expect suite.saves(Portions {}) == suite.different()
+}
