@@ -258,3 +258,35 @@ test "a large suite with a part that alternates has each track saved once" {
   suite = Suite { fixed: 35_000, set_size: 13_000, sets: 2, shard_count: 1, runs: 4 }
   expect suite.saves(Portions {}) == suite.different()
 }
+
+// Beyond saving each track once, the work has to be in step with what's read. Reading a shard or 30
+// results costs about as much as saving a track.
+fn Suite.expect_work_in_step(self, portions: Portions) {
+  allowed_per_run = @shard_count + (@fixed + @set_size).ceil_div(30)
+  expect @saves(portions) <= @different() + @runs * allowed_per_run
+}
+
+test "the work is in step with the results for a class with the most benchmarks" {
+  set_time_limit(5m)
+  (fixed, set_size, sets) = each((0, 50_000, 2), (25_000, 25_000, 3))
+  suite = Suite { fixed, set_size, sets, shard_count: each(1, 1_000), runs: 4 }
+  suite.expect_work_in_step(Portions {})
+}
+
+type Few = Int where 1 <= it <= 8
+type Dozens = Int where 0 <= it <= 60
+
+test "the work is in step with the results for any suite whose tracks fit in a draft" (
+  sizes: [Dozens; 3],
+  counts: [Few; 3],
+) {
+  suite = Suite {
+    fixed: sizes[0],
+    set_size: sizes[1],
+    sets: counts[0],
+    shard_count: counts[1],
+    runs: sizes[2],
+  }
+
+  suite.expect_work_in_step(Portions { shards: counts[2], tracks: max(suite.different(), 1) })
+}
