@@ -160,8 +160,8 @@ pub fn draft(state: State, id: RunId, floor: Floor) -> Draft? {
 fn judge_shards(state: State, id: RunId, baseline: Baseline?, floor: Floor) -> Verdicts? {
   claim are_right(result, state, id, baseline, floor)
 
-  was = if baseline is some(used) { try results_of(state, used.run_id) } else { Results() }
-  verdicts.judge(try results_of(state, id), was, floor)
+  was = if baseline is some(used) { try results_of(state, used.run_id).timed } else { Results() }
+  verdicts.judge(try results_of(state, id).timed, was, floor)
 }
 
 pub spec fn is_saved(draft: Draft, state: State) -> Bool {

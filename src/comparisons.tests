@@ -49,7 +49,8 @@ test "a run's results leave out those of a run whose id begins with its own" {
   var state = State.empty()
   upload_run(edit state, "r1", 100)
   upload_run(edit state, "r10", 200)
-  expect results_of(state, "r1") == Map.of_pairs([("sort", Timings { fastest: 100, slowest: 100 })])
+  expect results_of(state, "r1").timed
+    == Map.of_pairs([("sort", Timings { fastest: 100, slowest: 100 })])
 }
 
 test "a late retry of a run or of its baseline withdraws the verdicts until they're redone" {

@@ -43,29 +43,35 @@ spec fn are_timed(names: [Name], state: State, id: RunId) -> Bool {
     and every name in names { timings_of(state, id, name) is not none }
 }
 
-// Returns the results of a complete run, or none if it has too many benchmarks. It stops at the
-// first shard that goes over, so it holds at most twice the limit.
-pub fn results_of(state: State, id: RunId) -> Results? {
-  claim (result is none) == has_too_many(state, id)
-  claim if result is some(all) {
+pub data Pooled {
+  timed: Results?,  // none if the run has too many benchmarks
+  read_count: Int,  // how many results were read, counting a benchmark once for each shard
+}
+
+// Pools the results of a complete run. It stops at the first shard that goes over the limit, so it
+// holds at most twice that.
+pub fn results_of(state: State, id: RunId) -> Pooled {
+  claim (result.timed is none) == has_too_many(state, id)
+  claim if result.timed is some(all) {
     every name: Name { all.get(name) == timings_of(state, id, name) }
   }
 
   run = state.runs.get(id) else panic("only a stored run is compared")
-  var pooled = Results()
+  var pooled = Results(), read_count = 0
   for done in 0..run.shard_count() {
     invariant every name: Name { pooled.get(name) == in_first_shards(state, id, done, name) }
 
     shard = state.shards.get((id, done + 1)) else panic("a complete run has each of its shards")
-    results.add_all(edit pooled, shard.results)
+    read_count += shard.results.size
+    if done == 0 { pooled = shard.results } else { results.add_all(edit pooled, shard.results) }
     if pooled.size > max_benchmarks {
       proof pooled_names_count(state, id, pooled)
-      return none
+      return Pooled { timed: none, read_count }
     }
   }
 
   proof pooled_names_are_all(state, id, pooled)
-  pooled
+  Pooled { timed: pooled, read_count }
 }
 
 proof fn pooled_names_count(state: State, id: RunId, pooled: Results) {

@@ -9,7 +9,7 @@
 // read.
 import ./acceptances
 import ./baselines { is_complete_after, next_complete }
-import ./pooling { results_of }
+import ./pooling { Pooled, results_of }
 import ./results { Name, Results, Timing, Timings }
 import ./state { MachineClass, Progress, Replaced, Run, RunId, State }
 import ./tracks { Track }
@@ -19,13 +19,23 @@ type Count = Int where 1 <= it <= 1_000_000
 
 // How the work is cut up. None of these limits what a class may have.
 pub data Portions {
-  // A draft takes no more runs once it has read this many shards, so that other classes get turns.
+  // A draft may end once it has read this many shards, so that other classes get turns.
   shards: Count = 1_000,
-  // Nor does it take another run that would have it hold more than this many tracks in memory.
-  // That's somewhat over a run's limit, so that large runs whose names barely differ share a draft.
-  tracks: Count = 60_000,
+  // It takes no more runs once it holds more than this many tracks in memory. A class with more
+  // benchmarks than that may have its tracks saved again every few runs, which is far slower.
+  tracks: Count = 100_000,
   // Uploads wait for a change, so one saves or removes only this many tracks.
   batch: Count = 2_000,
+}
+
+// Saving a track takes about as long as reading this many results, or opening one shard.
+const results_per_track = 30
+
+// A draft gives way to other classes only once its reading has cost as much as its saving will. So
+// going through a history takes time in step with its results, however they're sharded.
+fn Portions.is_full(self, track_count: Int, shards_read: Int, results_read: Int) -> Bool {
+  is_worth_saving = shards_read + results_read / results_per_track >= track_count
+  track_count > @tracks or (shards_read >= @shards and is_worth_saving)
 }
 
 // Raise this if tracks that an earlier build saved won't do, and they're then worked out again.
@@ -119,7 +129,7 @@ pub fn Draft.batch_count(self) -> Size { @batches.size }
 pub fn draft(state: State, class: MachineClass, floor: Floor, portions: Portions) -> Draft? {
   start = try progress_at(state, class, floor)
   var end = copy start, revisions = List<(RunId, Int)>()
-  var changed = Map<Name, Update>(), shards_read = 0, batch_size: Int = portions.batch
+  var changed = Map<Name, Update>(), batch_size: Int = portions.batch
 
   // The run at `reach` has changed or was saved only in part, so what it did is taken back first.
   // These lead the draft's batches, which are no smaller than the rows. So by the time that a batch
@@ -133,22 +143,17 @@ pub fn draft(state: State, class: MachineClass, floor: Floor, portions: Portions
     }
   }
 
-  // A redo goes no further than that run, since `replaced` can only be for one.
-  while shards_read < portions.shards and not (is_redo and end.through == start.reach) {
-    (id, run) = next_complete(state.runs, class, end.through) else break
+  var shards_read = 0, results_read = 0
+  while next_complete(state.runs, class, end.through) is some((id, run)) {
     var latest_run_id = copy end.latest_run_id
 
     // Neither a withdrawn run's timings count, nor the times that were accepted from it.
     if not run.is_withdrawn() {
-      counted = results_of(state, id)
-      if counted is some(timed) {
-        track_count = changed.size + timed.count((name, _) => not changed.has(name))
-        if track_count > portions.tracks and not revisions.is_empty() { break }
-        latest_run_id = id
-      }
-
+      Pooled { timed, read_count } = results_of(state, id)
+      if timed is not none { latest_run_id = id }
       accepted = acceptances.times_at(state, id)
-      add_run(edit changed, state, run, accepted, counted else Results(), floor)
+      add_run(edit changed, state, run, accepted, timed else Results(), floor)
+      results_read += read_count
     }
 
     end = Progress {
@@ -161,6 +166,10 @@ pub fn draft(state: State, class: MachineClass, floor: Floor, portions: Portions
 
     revisions.push((id, run.revision))
     shards_read += run.shard_count()
+    if portions.is_full(changed.size, shards_read, results_read) { break }
+
+    // A redo goes no further than its run, since `replaced` can only be for one.
+    if is_redo and end.through == start.reach { break }
   }
 
   Draft { class, from: start.through, revisions, end, batches: in_batches(changed, batch_size) }
@@ -233,17 +242,14 @@ fn advance(
   now: Timings?,
   floor: Floor,
 ) {
-  was = if changed.get(name) is some(update) {
-    update.now
-  } else {
-    state.tracks.get((run.machine_class, name))
-  }
+  edit update = changed.get_or_insert_by(name, () => Update {
+    now: state.tracks.get((run.machine_class, name)),
+  })
 
   // An earlier draft may have been saved in part.
-  if was is some(track) and track.latest.run >= run.start_order { return }
-  if tracks.advance(was, run.start_order, accepted, now, floor) is some(next) {
-    changed[name] = Update { now: next, was }
-  }
+  if update.now is some(track) and track.latest.run >= run.start_order { return }
+  update.was = update.now
+  update.now = tracks.advance(update.was, run.start_order, accepted, now, floor)
 }
 
 // There's always a last batch, even if it's empty, since saving that records the progress.

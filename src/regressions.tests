@@ -120,7 +120,7 @@ test "a shorter draft doesn't forget how far an earlier one's tracks got" {
   var state = after_first_run()
   for id in ["r2", "r3"] { upload(edit state, id, 130) }
   expect save(edit state, draft_of(state), 0)
-  expect save(edit state, draft_of(state, Portions { shards: 1 }), 0)
+  expect save(edit state, draft_of(state, Portions { tracks: 1 }), 0)
 
   upload(edit state, "r3", 100, attempt: 2)
   _ = catch_up(edit state)

@@ -7,7 +7,7 @@ import ./main as server
 
 with scenarios
 
-fn main() { server.serve(Portions { shards: 1, batch: 2 }) }
+fn main() { server.serve(Portions { tracks: 1, batch: 2 }) }
 
 test "whatever fails, the list catches up with a new run or a retry, and counts each run once" {
   set_time_limit(5m)
