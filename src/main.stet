@@ -43,13 +43,14 @@ fn sign_in(request: http.SignInRequest) -> auth.SignIn<Text> {
 
 fn main() { serve(Portions {}) }
 
-pub fn serve(portions: Portions) {
+// Tests pass smaller portions, or tighter limits.
+pub fn serve(portions: Portions, limits: http.Config = http.Config {}) {
   system.private_file_modes()  // so that this machine's other users can't read what it saves
   host = settings.host("HOST") else "127.0.0.1"
   port = settings.port("PORT") else 8080
   floor = settings.parsed("FLOOR_PERCENT", verdicts.parse_floor, "0 to 100, to two decimal places")
     else default_floor
-  http_config = http.Config { max_body: 65_536, staff_role: admin_role }
+  http_config = http.Config { ..limits, max_body: 65_536, staff_role: admin_role }
 
   // Check the settings first, since opening the data may upgrade it, and that can't be undone.
   http_config.validate(host)
