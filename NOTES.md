@@ -31,6 +31,7 @@ None.
     upload brings it back.
 15. Only the admin withdraws or restores a run. No acknowledged withdrawal or restoring is lost, even
     after a crash, and neither ever removes or changes a shard.
+16. A good upload never gets a 4xx because the server is busy.
 
 ## Other rules
 - A run starts when its first shard is stored, so runs that overlap can swap.
@@ -99,3 +100,4 @@ None.
 - A restored run's reason isn't kept.
 - A withdrawal with an unknown field gets 400, and a bad body gets 400 even if the run is unknown. A
   body of over 64 KiB, which no reason needs, gets 413.
+- Like an upload, any other request that's stopped for lack of memory or CPU time gets a 5xx.

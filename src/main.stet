@@ -16,6 +16,7 @@ import ./background
 import ./classes
 import ./dashboard
 import ./keys
+import ./overload
 import ./regressions { Portions }
 import ./state { database }
 import ./tracker
@@ -64,7 +65,7 @@ pub fn serve(portions: Portions, limits: http.Config = http.Config {}) {
         port,
         http_config,
         sign_in,
-        http.coded_errors,
+        overload.error_response,
         router => add_routes(edit router, floor, portions),
         store: database.upkeep(),
       )

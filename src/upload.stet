@@ -6,6 +6,7 @@ import server/http { Request }
 import server/verbs { Verbs }
 import ./access { Machine }
 import ./background
+import ./overload
 import ./results
 import ./shards { Outcome, Refusal, Upload }
 import ./state { database, MachineClass, RunId, ShardNumber }
@@ -18,6 +19,7 @@ pub fn add_routes(edit router: http.Router<Text>) {
     max_body: max_upload_bytes,
     stream_body: true,
     time_limit: 10m,
+    read_timeout: overload.max_silence,
     caller_kinds: ["team_key"],
   }
 
@@ -61,12 +63,13 @@ fn error_for(refusal: Refusal) -> error.Error {
 
 fn read_form(edit out: http.Stream, request: Request) -> Upload {
   var form = multipart.form(request.header("content-type"), max_files: 1)
-  file = form.next_file(() => out.next_chunk(request))
+  file = form.next_file(() => overload.next_chunk(edit out, request))
   if file?.field_name != "results" {
     fail error.with_field(error.bad_request("is needed, as a file"), "results")
   }
 
-  shard_results = results.read_file(() => form.next_chunk(() => out.next_chunk(request)))
+  shard_results =
+    results.read_file(() => form.next_chunk(() => overload.next_chunk(edit out, request)))
   fields = form.finish()
 
   run_id = error.check_field("run_id", RunId.of(required(fields, "run_id")), identifier_rule)
