@@ -35,3 +35,54 @@ test "a page's next outlasts a new run and a restart, and junk in its place is r
     for bytes in ["%ff", "%"] { expect is_bad_from(it.viewer.get("/runs?from={bytes}")) }
   })
 }
+
+type Position = Int where 0 <= it < 16
+type Limit = Int where 1 <= it <= 4
+type Printable = u8 where 32 <= it < 127
+type Slip = cut(Position) | drop(Position) | add(Position, Printable) | change(Position, Printable)
+
+fn Slip.mangle(self, next: Str) -> Text {
+  match self {
+    :cut(at) => copy next[..1 + at % next.size]
+    :drop(at) => "{next[..at % next.size]}{next[at % next.size + 1..]}"
+    :add(at, byte) => "{next.first_bytes(at)}{Char(byte)}{next[min(at, next.size)..]}"
+    :change(at, byte) => "{next[..at % next.size]}{Char(byte)}{next[at % next.size + 1..]}"
+  }
+}
+
+// Some of these begin with others, or look like a run's place in the order.
+const run_ids: [Str] = ["r1", "r10", "1", "r2", "2", "r:1", "3-r1", "r100"]
+
+test "following next gives each run once, and one that's mangled or another class's is refused" (
+  is_arm: [Bool; 8],
+  limit: Limit,
+  slips: [Slip; 4],
+) {
+  set_time_limit(5m)
+  runs = List.filled_by(8, i => Form {
+    run_id: run_ids[i],
+    machine_class: if is_arm[i] { "arm" } else { "arm64" },
+  })
+
+  with_lab(it => {
+    for run in runs { it.upload(run) }
+    for (class, other_class) in [("arm", "arm64"), ("arm64", "arm"), ("", "x86")] {
+      var page = it.page(class, "", limit), seen = ids_in(page)
+      while page.json_at("next") != "null" {
+        next = page.text_at("next")
+        for mangled in slips.map(slip => slip.mangle(next)).filter(text => text != next) {
+          expect is_bad_from(it.page(class, mangled))
+        }
+
+        expect is_bad_from(it.page(other_class, next))
+        expect ids_in(page).size == limit
+        page = it.page(class, next, limit)
+        expect not ids_in(page).is_empty()
+        seen += ids_in(page)
+      }
+
+      listed = runs.filter(run => class == "" or run.machine_class == class)
+      expect seen == listed.reversed().map(run => run.run_id)
+    }
+  })
+}
