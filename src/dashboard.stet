@@ -122,19 +122,44 @@ data RunsWanted is http.Query {
 data RunsView { runs: List<RunView>, next: Text? }
 RunsView is Json { writes_null = true }
 
-// Lists runs, with the one that started last first.
+// A page's `next` names its last run twice over, so that a mangled one doesn't name another.
+fn cursor_at(id: RunId, run: Run) -> Text { "{run.start_order}-{id}" }
+
+// Returns the `start_order` of the run that `from` marks, if that's in the list that's wanted.
+fn marked_start(state: State, wanted: RunsWanted) -> Int? {
+  id = try RunId.of(try wanted.from.cut('-').1)
+  run = try state.runs.get(id)
+  is_in_list = wanted.machine_class is none or wanted.machine_class == run.machine_class
+  if is_in_list and cursor_at(id, run) == wanted.from { run.start_order } else { none }
+}
+
+// Lists runs, with the one that started last first. The store's own cursors aren't used, since it
+// starts over for one that it can't read.
 fn list_runs(_: Viewer, request: Request, wanted: RunsWanted) -> RunsView {
   database.read(request, state => {
-    page = if wanted.machine_class is some(class) {
-      of_class = state.runs.all_by(it => it.class_and_start).under(class)
-      of_class.reversed()
-        .page(wanted.from, wanted.limit, (id, run) => some(run_view(state, id, run)))
+    end = if wanted.from.is_empty() {
+      Int.max_value()
     } else {
-      all = state.runs.all_by(it => it.start)
-      all.reversed().page(wanted.from, wanted.limit, (id, run) => some(run_view(state, id, run)))
+      error.check_field(
+        "from",
+        marked_start(state, wanted),
+        "must be the next of a page of this list",
+      )
     }
 
-    RunsView { runs: page.items, next: page.next }
+    page = if wanted.machine_class is some(class) {
+      of_class = state.runs.all_by(it => it.class_and_start).under(class).before((class, end))
+      of_class.reversed().page("", wanted.limit, (id, run) => some((id, run)))
+    } else {
+      all = state.runs.all_by(it => it.start).before(end)
+      all.reversed().page("", wanted.limit, (id, run) => some((id, run)))
+    }
+
+    last = if page.next is none { none } else { page.items.last() }
+    RunsView {
+      runs: page.items.map(((id, run)) => run_view(state, id, run)),
+      next: last.map(((id, run)) => cursor_at(id, run)),
+    }
   })
 }
 
