@@ -102,4 +102,4 @@ None.
   body of over 64 KiB, which no reason needs, gets 413.
 - Like an upload, any other request that's stopped for lack of memory or CPU time gets a 5xx.
 - A page's `next` marks its last run, and works in any list that has that run, with any `limit`. An
-  empty `from` gives the first page. A `next` from a build that took any `from` gets 400.
+  empty `from` gives the first page. A `next` in an earlier build's form gets 400.
