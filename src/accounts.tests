@@ -1,4 +1,4 @@
-// Who is let in after any series of starts. These run the real server, as src/main.tests does.
+// Who is let in after any series of starts.
 import server/scenarios { TestClient, kill, power_loss, send_sigterm, set_disk_fault, start, wait }
 import ./lab { Form, new_key, send, try_login }
 import ./main

@@ -1,8 +1,9 @@
-// Open regressions and acceptances. These run the real server, as src/main.tests does.
+// Open regressions and acceptances.
 import tasks
 import server/scenarios { anonymous, kill, move_clock, set_disk_fault, start, wait }
-import ./lab { Form, numbered_rows }
-import ./scenes { Lab, entries_of, is_refused, list_path, with_lab }
+import ./lab {
+  Form, Lab, acceptances_path, entries_of, is_refused, list_path, numbered_rows, with_lab,
+}
 
 with scenarios
 
@@ -125,18 +126,6 @@ test "a class with no run that counts has no list" {
   })
 }
 
-const acceptances_path = "/classes/arm/acceptances"
-
-// Accepts one regression once the list is ready, and returns the acceptance's id.
-fn Lab.accept(self, benchmark: Str, run_id: Str, time: Str) -> Text {
-  wait(1s)
-  reply = lab.accept(@admin, [(benchmark, run_id, time)])
-  expect reply.status() == 201
-  reply.text_at("id")
-}
-
-fn Lab.undo(self, id: Str) -> Int { @admin.delete("{acceptances_path}/{id}").status() }
-
 test "an acceptance closes just what it names, until that slows again or it's undone" {
   with_lab(it => {
     it.upload_runs(["a,100\nb,100", "a,130\nb,130"])
@@ -151,7 +140,7 @@ test "an acceptance closes just what it names, until that slows again or it's un
     expect it.list() == ["a since r2: 130 in r2, from 100 in r1", b]
     expect it.viewer.get(acceptances_path).body == `{"acceptances":[]}`
 
-    id = it.accept("a", "r2", "130")
+    id = it.accept([("a", "r2", "130")])
     expect it.list() == [b] and it.viewer.get("/runs/r2/verdicts").body == verdicts_before.body
     expect is_refused(lab.accept(it.admin, [("a", "r2", "130")]), "not_open")
 
@@ -169,7 +158,7 @@ test "an acceptance closes just what it names, until that slows again or it's un
 test "an acceptance excuses only the time that the admin saw, and outlasts a kill" {
   with_lab(it => {
     it.upload_runs(["sort,100", "sort,130"])
-    id = it.accept("sort", "r2", "130")
+    id = it.accept([("sort", "r2", "130")])
     it.upload(Form { run_id: "r2", attempt: "2", rows: "sort,200" })
     expect it.list() == ["sort since r2: 200 in r2, from 130 in r2"]
     it.upload(Form { run_id: "r2", attempt: "3", rows: "sort,132" })
@@ -190,10 +179,10 @@ test "an acceptance excuses only the time that the admin saw, and outlasts a kil
 test "of two acceptances at one run the later wins, even if the clock went back" {
   with_lab(it => {
     it.upload_runs(["sort,100", "sort,130"])
-    first = it.accept("sort", "r2", "130")
+    first = it.accept([("sort", "r2", "130")])
     it.upload(Form { run_id: "r2", attempt: "2", rows: "sort,200" })
     move_clock(-1h)
-    second = it.accept("sort", "r2", "200")
+    second = it.accept([("sort", "r2", "200")])
     listed = it.admin.get(acceptances_path)
     expect [0, 1].map(i => listed.text_at("acceptances.{i}.id")) == [second, first]
 
@@ -211,7 +200,7 @@ test "an acceptance stands if a retry drops the benchmark or goes over the limit
     second = Form { run_id: "r2", shard_count: "2", rows: "b1,130" }
     it.upload(second)
     it.upload(Form { ..second, shard: "2", rows: "other,1" })
-    _ = it.accept("b1", "r2", "130")
+    _ = it.accept([("b1", "r2", "130")])
 
     it.upload(Form { ..second, attempt: "2", rows })
     it.upload(Form { run_id: "r3", rows: "b1,140" })
@@ -236,7 +225,7 @@ test "nothing is accepted while the list is out of date, or if the class has non
 test "only the admin accepts or undoes, and a machine can't read" {
   with_lab(it => {
     it.upload_runs(["sort,100", "sort,130"])
-    id = it.accept("sort", "r2", "130")
+    id = it.accept([("sort", "r2", "130")])
     for (client, status) in [(anonymous(), 401), (it.machine, 403), (it.viewer, 403)] {
       expect lab.accept(client, [("sort", "r2", "130")]).status() == status
       expect client.delete("{acceptances_path}/{id}").status() == status
@@ -306,7 +295,7 @@ test "whatever fails, an acknowledged undoing is kept, and the list agrees with 
   set_time_limit(5m)
   with_lab(it => {
     it.upload_runs(["sort,100", "sort,130"])
-    id = it.accept("sort", "r2", "130")
+    id = it.accept([("sort", "r2", "130")])
     reply = simulate(() => {
       undone = it.admin.delete("{acceptances_path}/{id}")
       wait(1s)
@@ -326,7 +315,7 @@ test "whatever fails, an acknowledged undoing is kept, and the list agrees with 
 test "acceptances, an undoing and a retry that arrive at once excuse only what the admin saw" {
   with_lab(it => {
     it.upload_runs(["a,100\nb,100", "a,130\nb,130"])
-    id = it.accept("b", "r2", "130")
+    id = it.accept([("b", "r2", "130")])
     (first, second, _, undone) = simulate(
       only: [],
       () => tasks.all(

@@ -1,7 +1,6 @@
-// Reading the list of runs in pages. These run the real server, as src/main.tests does.
+// Reading the list of runs in pages.
 import server/scenarios { Reply, kill, start }
-import ./lab { Form }
-import ./scenes { Lab, with_lab }
+import ./lab { Form, Lab, with_lab }
 
 with scenarios
 

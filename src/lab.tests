@@ -1,9 +1,25 @@
-// What the scenes use to play the lab's admin and machines.
+// What the scenes share. A scene runs the real server on a simulated network, disk and clock, and
+// plays the lab's admin, machines and dashboard.
 import json
 import multipart
-import server/scenarios { Reply, TestClient, anonymous, as_user }
+import server/scenarios { Reply, TestClient, anonymous, as_user, wait }
+import ./listing
+import ./main
 
 pub const admin_settings: [Str] = ["ADMIN_NAME=admin", "ADMIN_PASSWORD=a long password"]
+
+pub data Lab { admin: TestClient, machine: TestClient, viewer: TestClient }
+
+// Logs in to the running server, and makes a key for a machine and one for the dashboard.
+pub fn Lab.set_up() -> Lab {
+  admin = log_in()
+  Lab { admin, machine: new_key(admin, "machine"), viewer: new_key(admin, "dashboard") }
+}
+
+// Runs a scene on a new server, where nobody has logged in yet.
+pub fn with_server(scene: fn()) { scenarios.run(main.main, settings: admin_settings, scene) }
+
+pub fn with_lab(scene: fn(Lab)) { with_server(() => scene(Lab.set_up())) }
 
 pub fn log_in(name: Str = "admin", password: Str = "a long password") -> TestClient {
   as_user(name).with_login(try_login(name, password))
@@ -85,4 +101,48 @@ pub fn withdraw(client: TestClient, run_id: Str, reason: Str = "hot") -> Reply {
 
 pub fn restore(client: TestClient, run_id: Str) -> Reply {
   client.delete("/runs/{run_id}/withdrawal")
+}
+
+pub const list_path = "/classes/arm/regressions"
+pub const acceptances_path = "/classes/arm/acceptances"
+
+pub fn Lab.upload(self, form: Form) { expect send(@machine, form).text_at("outcome") == "stored" }
+
+// Uploads runs r1, r2 and so on, which have these rows.
+pub fn Lab.upload_runs(self, runs: [Str]) {
+  for i, rows in runs { @upload(Form { run_id: "r{i + 1}", rows }) }
+}
+
+// Accepts the regressions once the list is ready, and returns the acceptance's id.
+pub fn Lab.accept(self, entries: [(Text, Text, Text)], class: Str = "arm") -> Text {
+  wait(1s)
+  reply = accept(@admin, entries, class: class)
+  expect reply.status() == 201
+  reply.text_at("id")
+}
+
+pub fn Lab.undo(self, id: Str) -> Int { @admin.delete("{acceptances_path}/{id}").status() }
+
+pub fn Lab.withdraw(self, run_id: Str, reason: Str = "hot") {
+  expect withdraw(@admin, run_id, reason).status() == 204
+}
+
+pub fn Lab.restore(self, run_id: Str) { expect restore(@admin, run_id).status() == 204 }
+
+pub fn entries_of(reply: Reply) -> List<Text> {
+  json.decode<List<listing.RegressionView>>(reply.json_at("regressions")).map(it => {
+    time = "{it.time_ns.text().without_trailing_zeros()} in {it.run_id}"
+    reference = "{it.reference_ns.text().without_trailing_zeros()} in {it.reference_run_id}"
+    "{it.benchmark} since {it.since_run_id}: {time}, from {reference}"
+  })
+}
+
+// Returns the list once the background has had time for it.
+pub fn Lab.list(self) -> List<Text> {
+  wait(1s)
+  entries_of(@viewer.get(list_path))
+}
+
+pub fn is_refused(reply: Reply, code: Str) -> Bool {
+  reply.status() == 409 and reply.text_at("error") == code
 }

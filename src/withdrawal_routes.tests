@@ -1,16 +1,9 @@
-// Withdrawing and restoring runs. These run the real server, as src/main.tests does.
+// Withdrawing and restoring runs.
 import tasks
 import server/scenarios { anonymous, kill, set_disk_fault, start, wait }
-import ./lab { Form, numbered_rows, send }
-import ./scenes { Lab, is_refused, list_path, with_lab }
+import ./lab { Form, Lab, acceptances_path, is_refused, list_path, numbered_rows, send, with_lab }
 
 with scenarios
-
-fn Lab.withdraw(self, run_id: Str, reason: Str = "hot") {
-  expect lab.withdraw(@admin, run_id, reason).status() == 204
-}
-
-fn Lab.restore(self, run_id: Str) { expect lab.restore(@admin, run_id).status() == 204 }
 
 // Returns the run's reason, or none if it has no such field. The list of runs has to show the same.
 fn Lab.reason_of(self, run_id: Str) -> Text? {
@@ -182,17 +175,11 @@ test "a withdrawal needs a reason of 1 to 500 bytes and nothing else, and a seco
   })
 }
 
-// Accepts the regressions once the list is ready, and returns the acceptance's id.
-fn Lab.accept(self, entries: [(Text, Text, Text)]) -> Text {
-  wait(1s)
-  lab.accept(@admin, entries).text_at("id")
-}
-
 test "a time that was accepted from a withdrawn run hides nothing, until the run is restored" {
   with_lab(it => {
     it.upload_runs(["sort,100", "sort,130", "sort,300"])
     id = it.accept([("sort", "r3", "300")])
-    accepted = it.viewer.get("/classes/arm/acceptances")
+    accepted = it.viewer.get(acceptances_path)
     expect accepted.text_at("acceptances.0.id") == id
 
     it.withdraw("r3")
@@ -200,11 +187,11 @@ test "a time that was accepted from a withdrawn run hides nothing, until the run
     expect it.viewer.get(list_path).text_at("run_id") == "r2"
     it.upload(Form { run_id: "r4", rows: "sort,250" })
     expect it.list() == ["sort since r2: 250 in r4, from 100 in r1"]
-    expect it.viewer.get("/classes/arm/acceptances").body == accepted.body
+    expect it.viewer.get(acceptances_path).body == accepted.body
 
     it.restore("r3")
     expect it.has_empty_list_at("r4")
-    expect it.viewer.get("/classes/arm/acceptances").body == accepted.body
+    expect it.viewer.get(acceptances_path).body == accepted.body
   })
 }
 
@@ -219,7 +206,7 @@ test "the rest of an acceptance counts while one of its runs is withdrawn, and i
     start([])
     expect it.list() == [a]
 
-    expect it.admin.delete("/classes/arm/acceptances/{id}").status() == 204
+    expect it.undo(id) == 204
     it.restore("r3")
     expect it.list()
       == ["a since r2: 130 in r3, from 100 in r1", "b since r2: 130 in r2, from 100 in r1"]
