@@ -1,6 +1,5 @@
 // These tests run the real server on a simulated network, disk and clock.
 import json
-import multipart
 import tasks
 import server/access_test { Customer }
 import server/request_search
@@ -9,82 +8,12 @@ import server/scenarios {
   send_sigterm, set_disk_fault, start, wait,
 }
 import server/two_worlds
-import ./lab {
-  Form, holder_of, log_in, new_key, numbered_rows, send, send_file, send_parts, try_login,
-}
+import ./lab { Form, holder_of, log_in, new_key, numbered_rows, send, try_login }
 import ./model { Event, Sent }
 
 with scenarios
 
 fn with_server(scene: fn()) { scenarios.run(main, settings: lab.admin_settings, scene) }
-
-test "a run is complete once each of its shards has arrived, even across a power loss" {
-  with_server(() => {
-    machine = new_key(log_in(), "machine")
-    for shard in ["3", "1", "3"] {
-      expect send(machine, Form { shard, shard_count: "3" }).json_at("is_run_complete") == "false"
-    }
-
-    power_loss()
-    start([])
-    expect send(machine, Form { shard: "2", shard_count: "3" }).json_at("is_run_complete") == "true"
-  })
-}
-
-test "a shard has to agree with its run about the class and the count" {
-  with_server(() => {
-    machine = new_key(log_in(), "machine")
-    expect send(machine, Form { shard_count: "2" }).status() == 200
-
-    other_class = send(machine, Form { shard: "2", shard_count: "2", machine_class: "x86" })
-    expect other_class.status() == 409 and other_class.text_at("error") == "other_machine_class"
-    other_count = send(machine, Form { shard_count: "1" })
-    expect other_count.status() == 409 and other_count.text_at("error") == "other_shard_count"
-  })
-}
-
-test "a machine is told what became of its attempt" {
-  with_server(() => {
-    machine = new_key(log_in(), "machine")
-    expect send(machine, Form { attempt: "2" }).text_at("outcome") == "stored"
-    expect send(machine, Form { attempt: "2" }).text_at("outcome") == "repeated"
-    expect send(machine, Form { attempt: "1", rows: "sort,5" }).text_at("outcome") == "superseded"
-    expect send(machine, Form { attempt: "2", rows: "sort,5" }).text_at("error") == "other_results"
-    expect send(machine, Form { attempt: "10", rows: "sort,5" }).text_at("outcome") == "stored"
-  })
-}
-
-test "a bad field is refused by name" {
-  with_server(() => {
-    machine = new_key(log_in(), "machine")
-    cases: List<(Text, Form)> = [
-      ("run_id", Form { run_id: "" }),
-      ("run_id", Form { run_id: ".." }),
-      ("run_id", Form { run_id: "a/b" }),
-      ("run_id", Form { run_id: "r".repeat(129) }),
-      ("machine_class", Form { machine_class: "arm 64" }),
-      ("shard", Form { shard: "0" }),
-      ("shard", Form { shard: "3", shard_count: "2" }),
-      ("shard", Form { shard: "one" }),
-      ("shard_count", Form { shard_count: "0" }),
-      ("shard_count", Form { shard_count: "1001" }),
-      ("attempt", Form { attempt: "-1" }),
-      ("attempt", Form { attempt: "9223372036854775808" }),
-      ("nanoseconds", Form { rows: "sort,fast" }),
-    ]
-
-    for (field, form) in cases {
-      reply = send(machine, form)
-      expect reply.status() == 400 and reply.text_at("field") == field
-    }
-
-    file = multipart.Part.file("results", "results.csv", "text/csv", "benchmark,nanoseconds\n")
-    expect send_parts(machine, [file]).text_at("field") == "run_id"
-    expect send_parts(machine, [:field("shard", "1")]).text_at("field") == "results"
-    expect send_parts(machine, [file, file]).status() == 413
-    expect machine.post("/shards", `{"run_id":"r1"}`).status() == 415
-  })
-}
 
 test "only a machine's key can upload" {
   with_server(() => {
@@ -230,56 +159,6 @@ test "the dashboard sees which shards are missing, and each shard's highest atte
       == `{"attempt":2,"results":{"a":{"time_ns":10.500,"spread_ns":1.500}}}`
     expect viewer.get("/runs/r1/shards/1").status() == 404
     expect viewer.get("/runs/r2").status() == 404
-  })
-}
-
-test "a refused upload leaves nothing behind" {
-  with_server(() => {
-    admin = log_in()
-    machine = new_key(admin, "machine")
-    expect send(machine, Form { rows: "sort,1\nhash,oops" }).status() == 400
-
-    // This form ends after its file's last row, without the closing boundary.
-    whole = multipart.encode([
-      :field("run_id", "r1"),
-      :field("machine_class", "arm"),
-      :field("shard", "1"),
-      :field("shard_count", "1"),
-      :field("attempt", "1"),
-      :file("results", "results.csv", "text/csv", "benchmark,nanoseconds\nsort,100\n"),
-    ]) catch _ {
-      panic("the form can be encoded")
-    }
-
-    sender = machine.with_header("content-type", whole.content_type)
-    end = whole.body.find_bytes("sort,100\n") else panic("the form has that row")
-    expect sender.call_with_bytes("POST", "/shards", whole.body[..end + 9]).status() == 400
-
-    expect admin.get("/runs").int_at("runs.size") == 0
-    expect sender.call_with_bytes("POST", "/shards", whole.body).status() == 200
-  })
-}
-
-fn expect_cut_off(machine: TestClient, form: Form, file: Str) {
-  reply = send_file(machine, form, file)
-  expect reply.status() == 400 and reply.text_at("error") == "bad_request"
-  expect reply.contains("may have been cut off") and reply.contains("must end in a line break")
-}
-
-test "a file that was cut off inside a line is refused, and the whole one is then stored" {
-  with_server(() => {
-    admin = log_in()
-    machine = new_key(admin, "machine")
-    (form, header) = (Form { run_id: "mon" }, "benchmark,nanoseconds")
-    for file in ["{header}\nsort,12", "{header}\nsort,123456\r", "{header}"] {
-      expect_cut_off(machine, form, file)
-      expect admin.get("/runs/mon").status() == 404
-    }
-
-    expect send_file(machine, form, "{header}\nsort,123456\r\n").text_at("outcome") == "stored"
-    expect_cut_off(machine, Form { ..form, attempt: "2" }, "{header}\nsort,12")
-    expect admin.get("/runs/mon/shards/1").body
-      == `{"attempt":1,"results":{"sort":{"time_ns":123456.000,"spread_ns":0.000}}}`
   })
 }
 

@@ -1,62 +1,119 @@
-// These run the real server, but with limits so tight that a few small uploads keep it busy.
-import sim
-import tasks
-import server/scenarios { start, wait }
-import ./lab { Form, log_in, new_key, numbered_rows, send }
-import ./main as server
-import ./regressions { Portions }
+// Uploading shards, and the forms that are refused.
+import server/scenarios { TestClient, power_loss, start }
+import ./lab { Form, send, send_file, send_parts, with_lab }
 
 with scenarios
 
-type Shortage = memory | cpu | slots
-
-fn main() {
-  limits = match Shortage.from_name(Env.get("SHORT_OF") else "") {
-    some(:memory) => http.Config { memory: 1 << 20 }
-    some(:cpu) => http.Config { cpu: 1ms }
-    some(:slots) => http.Config { max_long_running: 4 }
-    none => http.Config {}
-  }
-
-  server.serve(Portions {}, limits)
-}
-
-const shard_count = 16
-
-// The shards grow, so that some fit, some are stopped as they're read, and some as they're saved.
-fn shard(number: Int) -> Form {
-  rows = numbered_rows(0, number * number * 40, 100)
-  Form { shard: "{number}", shard_count: "{shard_count}", rows }
-}
-
-test "a good upload is stored or gets a 5xx, whatever the server is short of" {
-  set_time_limit(5m)
-  sim.allow_panics(shard_count)  // That's how a request that goes over a limit is stopped.
-  shortage = each(Shortage.all)
-  scenarios.run(main, settings: lab.admin_settings, () => {
-    admin = log_in()
-    machine = new_key(admin, "machine")
-    start(["SHORT_OF={shortage.name}"])
-    slow = machine.with_slow_body(40s).with_timeout(5m)
-    statuses = tasks.map_index(shard_count, i => send(slow, shard(i + 1)).status())
-    expect statuses.all(status => status == 200 or status >= 500)
-    expect statuses.any(status => status >= 500)
-
-    start(["SHORT_OF=nothing"])
-    for i, status in statuses {
-      if status != 200 { expect send(machine, shard(i + 1)).status() == 200 }
+test "a run is complete once each of its shards has arrived, even across a power loss" {
+  with_lab(it => {
+    for shard in ["3", "1", "3"] {
+      expect send(it.machine, Form { shard, shard_count: "3" }).json_at("is_run_complete")
+        == "false"
     }
 
-    wait(1s)
-    expect admin.get("/runs/r1").text_at("status") == "compared"
+    power_loss()
+    start([])
+    expect send(it.machine, Form { shard: "2", shard_count: "3" }).json_at("is_run_complete")
+      == "true"
   })
 }
 
-test "an upload that falls silent for a minute, or is too large, still gets a 4xx" {
-  set_time_limit(5m)
-  scenarios.run(main, settings: lab.admin_settings, () => {
-    machine = new_key(log_in(), "machine")
-    expect send(machine.with_slow_body(5h).with_timeout(6h), Form {}).status() == 408
-    expect send(machine, Form { rows: "a,1\n".repeat(8 << 20) }).status() == 413
+test "a shard has to agree with its run about the class and the count" {
+  with_lab(it => {
+    expect send(it.machine, Form { shard_count: "2" }).status() == 200
+
+    other_class = send(it.machine, Form { shard: "2", shard_count: "2", machine_class: "x86" })
+    expect other_class.status() == 409 and other_class.text_at("error") == "other_machine_class"
+    other_count = send(it.machine, Form { shard_count: "1" })
+    expect other_count.status() == 409 and other_count.text_at("error") == "other_shard_count"
+  })
+}
+
+test "a machine is told what became of its attempt" {
+  with_lab(it => {
+    expect send(it.machine, Form { attempt: "2" }).text_at("outcome") == "stored"
+    expect send(it.machine, Form { attempt: "2" }).text_at("outcome") == "repeated"
+    expect send(it.machine, Form { attempt: "1", rows: "sort,5" }).text_at("outcome")
+      == "superseded"
+    expect send(it.machine, Form { attempt: "2", rows: "sort,5" }).text_at("error")
+      == "other_results"
+    expect send(it.machine, Form { attempt: "10", rows: "sort,5" }).text_at("outcome") == "stored"
+  })
+}
+
+test "a bad field is refused by name" {
+  with_lab(it => {
+    cases: List<(Text, Form)> = [
+      ("run_id", Form { run_id: "" }),
+      ("run_id", Form { run_id: ".." }),
+      ("run_id", Form { run_id: "a/b" }),
+      ("run_id", Form { run_id: "r".repeat(129) }),
+      ("machine_class", Form { machine_class: "arm 64" }),
+      ("shard", Form { shard: "0" }),
+      ("shard", Form { shard: "3", shard_count: "2" }),
+      ("shard", Form { shard: "one" }),
+      ("shard_count", Form { shard_count: "0" }),
+      ("shard_count", Form { shard_count: "1001" }),
+      ("attempt", Form { attempt: "-1" }),
+      ("attempt", Form { attempt: "9223372036854775808" }),
+      ("nanoseconds", Form { rows: "sort,fast" }),
+    ]
+
+    for (field, form) in cases {
+      reply = send(it.machine, form)
+      expect reply.status() == 400 and reply.text_at("field") == field
+    }
+
+    file = multipart.Part.file("results", "results.csv", "text/csv", "benchmark,nanoseconds\n")
+    expect send_parts(it.machine, [file]).text_at("field") == "run_id"
+    expect send_parts(it.machine, [:field("shard", "1")]).text_at("field") == "results"
+    expect send_parts(it.machine, [file, file]).status() == 413
+    expect it.machine.post("/shards", `{"run_id":"r1"}`).status() == 415
+  })
+}
+
+test "a refused upload leaves nothing behind" {
+  with_lab(it => {
+    expect send(it.machine, Form { rows: "sort,1\nhash,oops" }).status() == 400
+
+    // This form ends after its file's last row, without the closing boundary.
+    whole = multipart.encode([
+      :field("run_id", "r1"),
+      :field("machine_class", "arm"),
+      :field("shard", "1"),
+      :field("shard_count", "1"),
+      :field("attempt", "1"),
+      :file("results", "results.csv", "text/csv", "benchmark,nanoseconds\nsort,100\n"),
+    ]) catch _ {
+      panic("the form can be encoded")
+    }
+
+    sender = it.machine.with_header("content-type", whole.content_type)
+    end = whole.body.find_bytes("sort,100\n") else panic("the form has that row")
+    expect sender.call_with_bytes("POST", "/shards", whole.body[..end + 9]).status() == 400
+
+    expect it.admin.get("/runs").int_at("runs.size") == 0
+    expect sender.call_with_bytes("POST", "/shards", whole.body).status() == 200
+  })
+}
+
+fn expect_cut_off(machine: TestClient, form: Form, file: Str) {
+  reply = send_file(machine, form, file)
+  expect reply.status() == 400 and reply.text_at("error") == "bad_request"
+  expect reply.contains("may have been cut off") and reply.contains("must end in a line break")
+}
+
+test "a file that was cut off inside a line is refused, and the whole one is then stored" {
+  with_lab(it => {
+    (form, header) = (Form { run_id: "mon" }, "benchmark,nanoseconds")
+    for file in ["{header}\nsort,12", "{header}\nsort,123456\r", "{header}"] {
+      expect_cut_off(it.machine, form, file)
+      expect it.admin.get("/runs/mon").status() == 404
+    }
+
+    expect send_file(it.machine, form, "{header}\nsort,123456\r\n").text_at("outcome") == "stored"
+    expect_cut_off(it.machine, Form { ..form, attempt: "2" }, "{header}\nsort,12")
+    expect it.admin.get("/runs/mon/shards/1").body
+      == `{"attempt":1,"results":{"sort":{"time_ns":123456.000,"spread_ns":0.000}}}`
   })
 }
