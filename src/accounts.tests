@@ -1,9 +1,73 @@
-// Who is let in after any series of starts.
-import server/scenarios { TestClient, kill, power_loss, send_sigterm, set_disk_fault, start, wait }
-import ./lab { Form, new_key, send, try_login }
-import ./main
+// The admin's sessions and password, and who is let in after any series of starts.
+import server/scenarios {
+  TestClient, anonymous, kill, power_loss, send_sigterm, set_disk_fault, start, wait,
+}
+import ./lab { Form, holder_of, send, try_login, with_lab }
 
 with scenarios
+
+test "logging out ends that session for good, and no other session or key" {
+  with_lab(it => {
+    elsewhere = lab.log_in()
+    for other in [anonymous(), it.machine, it.viewer] {
+      expect other.post("/logout", "").status() == 401
+    }
+
+    expect it.admin.post("/logout", "").status() == 204
+    if each(false, true) {
+      power_loss()
+      start([])
+    }
+
+    expect it.admin.get("/runs").status() == 401 and it.admin.get("/keys/machine").status() == 401
+    expect it.admin.post("/keys/machine", `{"label":"late"}`).status() == 401
+    expect elsewhere.get("/keys/machine").int_at("keys.size") == 1
+    expect send(it.machine, Form {}).status() == 200 and it.viewer.get("/runs").status() == 200
+  })
+}
+
+test "the admin can change their password, and the keys go on working" {
+  with_lab(it => {
+    change = `{"password":"a long password","new_password":"another long one"}`
+    expect it.admin.post("/password", change).status() == 200
+    expect it.admin.get("/keys/machine").status() == 401
+    expect try_login("admin", "another long one").status() == 200
+    expect send(it.machine, Form {}).status() == 200
+  })
+}
+
+fn expect_shut_out(session: TestClient) {
+  expect session.get("/runs").status() == 401 and session.get("/keys/machine").status() == 401
+  for password in ["a long password", "the thief's own"] {
+    reply = try_login("admin", password)
+    expect reply.status() == 401 and reply.text_at("error") == "bad_password"
+  }
+}
+
+test "starting with a new admin shuts out a stolen login for good, and leaves the keys" {
+  with_lab(it => {
+    created = it.admin.post("/keys/machine", `{"label":"rack 7"}`)
+    rack = holder_of(created, "rack")
+    change = `{"password":"a long password","new_password":"the thief's own"}`
+    expect it.admin.post("/password", change).status() == 200
+    thief = lab.log_in("admin", "the thief's own")
+
+    start(["ADMIN_NAME=second", "ADMIN_PASSWORD=another long one"])
+    expect_shut_out(thief)
+    expect send(rack, Form {}).status() == 200
+    second = lab.log_in("second", "another long one")
+    expect second.get("/keys/machine").text_at("keys.1.id") == created.text_at("id")
+    expect second.delete("/keys/machine/{created.text_at("id")}").status() == 204
+    expect send(rack, Form {}).status() == 401
+
+    // An empty setting counts as unset.
+    for (name, password) in [("admin", "a long password"), ("third", ""), ("", "")] {
+      start(["ADMIN_NAME={name}", "ADMIN_PASSWORD={password}"])
+      expect second.get("/runs").status() == 200
+      expect_shut_out(thief)
+    }
+  })
+}
 
 type Person = admin | second | third
 
@@ -67,9 +131,8 @@ test "only the admin who was added last gets in, and keys outlast their maker" (
   rounds: [Round; 12],
 ) {
   set_time_limit(5m)
-  scenarios.run(main.main, settings: lab.admin_settings, () => {
-    first = Account { password: "a long password", session: lab.log_in() }
-    machine = new_key(first.session, "machine")
+  with_lab(it => {
+    first = Account { password: "a long password", session: it.admin }
     var admins = Admins { accounts: Map.of_pairs([(Person.admin, first)]), current: :admin }
     for round in rounds {
       admins.start(round.name, round.password)
@@ -84,25 +147,23 @@ test "only the admin who was added last gets in, and keys outlast their maker" (
       }
 
       admins.expect_only_current_gets_in()
-      expect send(machine, Form {}).status() == 200
+      expect send(it.machine, Form {}).status() == 200
     }
   })
 }
 
 // This runs many times, with a crash, a power loss, a full disk or a failed sync at each write.
 test "whatever fails during a start, the old admin is shut out just if the new one is in" {
-  scenarios.run(main.main, settings: lab.admin_settings, () => {
-    first = lab.log_in()
+  with_lab(it => {
     simulate(() => start(["ADMIN_NAME=second"]))
 
     is_replaced = try_login("second", "a long password").status() == 200
-    expect first.get("/runs").status() == if is_replaced { 401 } else { 200 }
+    expect it.admin.get("/runs").status() == if is_replaced { 401 } else { 200 }
   })
 }
 
 test "a server whose disk is full still starts, and keeps its admin, however it was stopped" {
-  scenarios.run(main.main, settings: lab.admin_settings, () => {
-    first = lab.log_in()
+  with_lab(it => {
     set_disk_fault(:full)
     match each("sigterm", "kill", "power loss") {
       "sigterm" => send_sigterm()
@@ -111,16 +172,15 @@ test "a server whose disk is full still starts, and keeps its admin, however it 
     }
 
     start([])
-    expect first.get("/runs").status() == 200
+    expect it.admin.get("/runs").status() == 200
   })
 }
 
 test "an admin who is added under an odd spelling takes over too" {
   name = each(" second ", "Zoe\u{308}", "second@example.com", "a b", "n".repeat(1_000))
-  scenarios.run(main.main, settings: lab.admin_settings, () => {
-    first = lab.log_in()
+  with_lab(it => {
     start(["ADMIN_NAME={name}"])
     is_replaced = try_login(name, "a long password").status() == 200
-    expect first.get("/runs").status() == if is_replaced { 401 } else { 200 }
+    expect it.admin.get("/runs").status() == if is_replaced { 401 } else { 200 }
   })
 }

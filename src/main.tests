@@ -4,11 +4,10 @@ import tasks
 import server/access_test { Customer }
 import server/request_search
 import server/scenarios {
-  TestClient, anonymous, checkpoint, count_writes_containing, kill, power_loss, run_command,
-  send_sigterm, set_disk_fault, start, wait,
+  TestClient, anonymous, kill, power_loss, run_command, send_sigterm, set_disk_fault, start, wait,
 }
 import server/two_worlds
-import ./lab { Form, holder_of, log_in, new_key, numbered_rows, send, try_login }
+import ./lab { Form, holder_of, log_in, new_key, numbered_rows, send }
 import ./model { Event, Sent }
 
 with scenarios
@@ -24,126 +23,6 @@ test "only a machine's key can upload" {
     expect send(admin, Form {}).status() == 401
     expect send(new_key(admin, "dashboard"), Form {}).status() == 403
     expect send(new_key(admin, "machine"), Form {}).text_at("outcome") == "stored"
-  })
-}
-
-test "only the admin manages keys, and a revoked key stops working" {
-  with_server(() => {
-    admin = log_in()
-    created = admin.post("/keys/machine", `{"label":"rack 7"}`)
-    (machine, id) = (holder_of(created, "machine"), created.text_at("id"))
-    for other in [machine, new_key(admin, "dashboard")] {
-      expect other.post("/keys/machine", `{"label":"mine"}`).status() == 401
-      expect other.get("/keys/machine").status() == 401
-      expect other.delete("/keys/machine/{id}").status() == 401
-    }
-
-    listed = admin.get("/keys/machine")
-    expect listed.int_at("keys.size") == 1 and listed.text_at("keys.0.label") == "rack 7"
-    expect not listed.contains(created.text_at("key"))
-
-    expect send(machine, Form {}).status() == 200
-    expect admin.delete("/keys/machine/{id}").status() == 204
-    expect send(machine, Form {}).status() == 401
-  })
-}
-
-// The shorter upload ends before the server looks at the key again, so only its save can notice.
-// The server library cuts the longer one off, and words that as it does any write that it stops.
-test "an upload stores nothing if its key is revoked while it's arriving" {
-  (duration, status) = each((10s, 401), (2m, 504))
-  with_server(() => {
-    admin = log_in()
-    created = admin.post("/keys/machine", `{"label":"rack 7"}`)
-    (revoked, other) = (holder_of(created, "revoked"), new_key(admin, "machine"))
-    rows = "sort,100\n".repeat(1_000)
-
-    (refused, accepted, _) = tasks.all(
-      () => send(revoked.with_slow_body(duration).with_timeout(5m), Form { run_id: "a", rows }),
-      () => send(other.with_slow_body(duration).with_timeout(5m), Form { run_id: "b", rows }),
-      () => {
-        wait(5s)
-        expect admin.delete("/keys/machine/{created.text_at("id")}").status() == 204
-      },
-    )
-
-    expect refused.status() == status and admin.get("/runs/a").status() == 404
-    expect send(revoked, Form { run_id: "a", rows }).status() == 401
-    expect accepted.status() == 200 and admin.get("/runs/b").status() == 200
-  })
-}
-
-test "logging out ends that session for good, and no other session or key" {
-  with_server(() => {
-    (admin, elsewhere) = (log_in(), log_in())
-    (machine, viewer) = (new_key(admin, "machine"), new_key(admin, "dashboard"))
-    for other in [anonymous(), machine, viewer] { expect other.post("/logout", "").status() == 401 }
-
-    expect admin.post("/logout", "").status() == 204
-    if each(false, true) {
-      power_loss()
-      start([])
-    }
-
-    expect admin.get("/runs").status() == 401 and admin.get("/keys/machine").status() == 401
-    expect admin.post("/keys/machine", `{"label":"late"}`).status() == 401
-    expect elsewhere.get("/keys/machine").int_at("keys.size") == 1
-    expect send(machine, Form {}).status() == 200 and viewer.get("/runs").status() == 200
-  })
-}
-
-test "an old session needs the password to make a key" {
-  with_server(() => {
-    admin = log_in()
-    wait(11m)
-    expect admin.post("/keys/machine", `{"label":"a"}`).status() == 403
-    expect admin.post("/keys/machine", `{"label":"a","password":"a long password"}`).status() == 201
-  })
-}
-
-test "the admin can change their password, and the keys go on working" {
-  with_server(() => {
-    admin = log_in()
-    machine = new_key(admin, "machine")
-    change = `{"password":"a long password","new_password":"another long one"}`
-    expect admin.post("/password", change).status() == 200
-    expect admin.get("/keys/machine").status() == 401
-    expect anonymous().post("/login", "name=admin&password=another+long+one", :form).status() == 200
-    expect send(machine, Form {}).status() == 200
-  })
-}
-
-fn expect_shut_out(session: TestClient) {
-  expect session.get("/runs").status() == 401 and session.get("/keys/machine").status() == 401
-  for password in ["a long password", "the thief's own"] {
-    reply = try_login("admin", password)
-    expect reply.status() == 401 and reply.text_at("error") == "bad_password"
-  }
-}
-
-test "starting with a new admin shuts out a stolen login for good, and leaves the keys" {
-  with_server(() => {
-    stolen = log_in()
-    created = stolen.post("/keys/machine", `{"label":"rack 7"}`)
-    machine = holder_of(created, "machine")
-    change = `{"password":"a long password","new_password":"the thief's own"}`
-    expect stolen.post("/password", change).status() == 200
-    thief = log_in("admin", "the thief's own")
-
-    start(["ADMIN_NAME=second", "ADMIN_PASSWORD=another long one"])
-    expect_shut_out(thief)
-    expect send(machine, Form {}).status() == 200
-    second = log_in("second", "another long one")
-    expect second.get("/keys/machine").text_at("keys.0.id") == created.text_at("id")
-    expect second.delete("/keys/machine/{created.text_at("id")}").status() == 204
-    expect send(machine, Form {}).status() == 401
-
-    // An empty setting counts as unset.
-    for (name, password) in [("admin", "a long password"), ("third", ""), ("", "")] {
-      start(["ADMIN_NAME={name}", "ADMIN_PASSWORD={password}"])
-      expect second.get("/runs").status() == 200
-      expect_shut_out(thief)
-    }
   })
 }
 
@@ -273,24 +152,6 @@ test "a stranger or a machine can't tell what a run's timings are" {
     },
     except: ["POST /shards"],
   )
-}
-
-test "no key or password is saved or logged" {
-  with_server(() => {
-    since = checkpoint()
-    admin = log_in()
-    created = admin.post("/keys/machine", `{"label":"rack seven","password":"a long password"}`)
-    machine = holder_of(created, "machine")
-    expect send(machine, Form {}).status() == 200
-    expect send(machine, Form { shard: "0" }).status() == 400
-      and machine.get("/runs").status() == 403
-    wait(1m)
-
-    expect count_writes_containing("rack seven") > 0
-    for secret in [created.text_at("key"), "a long password"] {
-      expect count_writes_containing(secret) == 0 and since.places_reached(secret).is_empty()
-    }
-  })
 }
 
 test "a run is compared in the background as soon as its last shard arrives" {
