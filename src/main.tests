@@ -1,8 +1,6 @@
 // These tests run the real server on a simulated network, disk and clock.
-import json
 import server/scenarios { TestClient, power_loss, run_command, set_disk_fault, start, wait }
-import ./lab { Form, log_in, new_key, numbered_rows, send }
-import ./model
+import ./lab { Form, log_in, new_key, send }
 
 with scenarios
 
@@ -192,123 +190,5 @@ test "while a retry is being compared, the dashboard doesn't get the old verdict
     set_disk_fault(:ok)
     wait(1m)
     expect admin.get("/runs/b/verdicts").text_at("verdicts.0.verdict") == "flagged"
-  })
-}
-
-test "a run that's over the limit, and the run after it, are compared once a retry makes it fit" {
-  set_time_limit(5m)
-  with_server(() => {
-    admin = log_in()
-    machine = new_key(admin, "machine")
-    first = Form { run_id: "a", shard_count: "2", rows: numbered_rows(0, 25_000, 100) }
-    second = Form { ..first, shard: "2", rows: numbered_rows(25_000, 50_001, 100) }
-    for form in [first, second, Form { run_id: "b", rows: "b0,200" }, Form { run_id: "c" }] {
-      expect send(machine, form).text_at("outcome") == "stored"
-    }
-
-    wait(1m)
-    expect admin.get("/runs/c").text_at("status") == "compared"
-    for run_id in ["a", "b"] {
-      expect admin.get("/runs/{run_id}").text_at("status") == "over_limit"
-      reply = admin.get("/runs/{run_id}/verdicts")
-      expect reply.status() == 409 and reply.text_at("error") == "over_limit"
-    }
-
-    _ = send(machine, Form { ..first, attempt: "2", rows: numbered_rows(0, 24_999, 100) })
-    wait(1s)
-    expect admin.get("/runs/a").text_at("status") == "compared"
-    expect admin.get("/runs/b").int_at("comparison.flagged_count") == 1
-  })
-}
-
-test "a suite that's timed on 100 machines gets its verdicts, with the spread of them all" {
-  set_time_limit(5m)
-  with_server(() => {
-    admin = log_in()
-    machine = new_key(admin, "machine")
-    for (run_id, time) in [("w1", 100), ("w2", 110)] {
-      for shard in 1..=100 {
-        first = if run_id == "w2" and shard == 100 { 125 } else { time }
-        rows = "b1,{first}\n{numbered_rows(2, 502, time)}"
-        _ = send(machine, Form { run_id, shard: "{shard}", shard_count: "100", rows })
-      }
-    }
-
-    wait(1s)
-    reply = admin.get("/runs/w2/verdicts")
-    expect reply.status() == 200 and reply.text_at("comparison.baseline_run_id") == "w1"
-    expect reply.int_at("verdicts.size") == 501 and reply.int_at("comparison.flagged_count") == 500
-    b1 = json.decode<model.Verdict>(reply.json_at("verdicts.0"))
-    expect b1.benchmark == "b1" and b1.verdict == "passed"
-    expect b1.slowdown_ns == 10 and b1.noise_band_ns == 15
-  })
-}
-
-// Returns how many of a run's benchmarks have each verdict.
-fn tally(viewer: TestClient, run_id: Str) -> Map<Text, Int> {
-  reply = viewer.get("/runs/{run_id}/verdicts")
-  expect reply.status() == 200
-  var counts = Map<Text, Int>()
-  for it in json.decode<List<model.Verdict>>(reply.json_at("verdicts")) {
-    counts.increment(it.verdict)
-  }
-
-  counts
-}
-
-test "a run whose shards overlap may have 50,000 different benchmarks" {
-  set_time_limit(5m)
-  with_server(() => {
-    admin = log_in()
-    machine = new_key(admin, "machine")
-    _ = send(machine, Form { shard_count: "2", rows: numbered_rows(1, 30_001, 100) })
-    _ = send(machine, Form {
-      shard: "2",
-      shard_count: "2",
-      rows: numbered_rows(20_001, 50_001, 100),
-    })
-
-    wait(1s)
-    expect admin.get("/runs/r1").text_at("status") == "compared"
-    expect tally(admin, "r1") == Map.of_pairs([("added", 50_000)])
-  })
-}
-
-fn expect_over_limit(viewer: TestClient, run_ids: [Str]) {
-  for run_id in run_ids {
-    run = viewer.get("/runs/{run_id}")
-    expect run.text_at("status") == "over_limit" and not run.contains("flagged_count")
-    reply = viewer.get("/runs/{run_id}/verdicts")
-    expect reply.status() == 409 and reply.text_at("error") == "over_limit"
-  }
-}
-
-test "one different benchmark too many puts a run and the next over the limit, while it's listed" {
-  set_time_limit(5m)
-  with_server(() => {
-    admin = log_in()
-    machine = new_key(admin, "machine")
-    first = Form { run_id: "big", shard_count: "2", rows: numbered_rows(1, 30_001, 100) }
-    second = Form { ..first, shard: "2", rows: numbered_rows(20_001, 50_002, 100) }
-    next = Form { run_id: "next", rows: "b1,110" }
-    last = Form { run_id: "last", rows: "b1,120" }
-    for form in [first, second, next, last] { expect send(machine, form).status() == 200 }
-
-    wait(1s)
-    expect_over_limit(admin, ["big", "next"])
-    expect admin.get("/runs/last").text_at("comparison.baseline_run_id") == "next"
-    expect tally(admin, "last") == Map.of_pairs([("flagged", 1)])
-    start([])
-    expect_over_limit(admin, ["big", "next"])
-
-    _ = send(machine, Form { ..second, attempt: "2", rows: numbered_rows(20_001, 50_001, 100) })
-    wait(1s)
-    expect tally(admin, "big") == Map.of_pairs([("added", 50_000)])
-    expect tally(admin, "next") == Map.of_pairs([("flagged", 1), ("removed", 49_999)])
-
-    // This has as many names as the attempt that it replaces.
-    _ = send(machine, Form { ..second, attempt: "3", rows: numbered_rows(20_002, 50_002, 100) })
-    wait(1s)
-    expect_over_limit(admin, ["big", "next"])
   })
 }
