@@ -1,4 +1,6 @@
 import sim
+import server/scenarios { wait }
+import ./lab { Form, send, with_lab }
 
 with Queue = work_queue.new(queue_capacity)
 
@@ -131,4 +133,43 @@ test "a run whose comparison failed or panicked can be compared again"
   )
 
   expect Comparisons.all().size == 2
+}
+
+test "a run is compared in the background as soon as its last shard arrives" with scenarios {
+  with_lab(it => {
+    it.upload(Form { run_id: "a" })
+    it.upload(Form { run_id: "b", shard_count: "2", rows: "sort,103" })
+    wait(1m)
+    expect it.admin.get("/runs/a").json_at("comparison.baseline_run_id") == "null"
+    expect it.admin.get("/runs/b").text_at("status") == "incomplete"
+
+    it.upload(Form { run_id: "b", shard: "2", shard_count: "2", rows: "" })
+    wait(1s)
+    run = it.admin.get("/runs/b")
+    expect run.text_at("status") == "compared" and run.text_at("comparison.baseline_run_id") == "a"
+    expect run.int_at("comparison.flagged_count") == 1
+  })
+}
+
+// This runs many times, with a crash, a power loss, a full disk or a failed sync at each write.
+test "whatever fails, an acknowledged shard is kept and each complete run gets compared"
+    with scenarios {
+  with_lab(it => {
+    it.upload(Form { run_id: "a", rows: "sort,200" })
+    it.upload(Form { run_id: "b", rows: "sort,200" })
+    wait(1s)
+
+    reply = simulate(() => {
+      sent = send(it.machine, Form { run_id: "a", attempt: "2", rows: "sort,100" })
+      wait(1s)
+      sent
+    })
+
+    wait(2m)
+    is_stored = it.admin.get("/runs/a/shards/1").int_at("attempt") == 2
+    if reply.end is :status(200) { expect is_stored }
+    expect it.admin.get("/runs/a").text_at("status") == "compared"
+    expect it.admin.get("/runs/b").int_at("comparison.flagged_count")
+      == if is_stored { 1 } else { 0 }
+  })
 }

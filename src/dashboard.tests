@@ -1,8 +1,65 @@
-// Reading the list of runs in pages.
-import server/scenarios { Reply, kill, start }
-import ./lab { Form, Lab, with_lab }
+// Reading runs, shards and verdicts, and the list of runs in pages.
+import server/scenarios { Reply, kill, set_disk_fault, start, wait }
+import ./lab { Form, Lab, send, with_lab }
 
 with scenarios
+
+test "the dashboard sees which shards are missing, and each shard's highest attempt" {
+  with_lab(it => {
+    it.upload(Form { shard: "2", shard_count: "3", attempt: "2", rows: "a,12\na,10.5" })
+    _ = send(it.machine, Form { shard: "2", shard_count: "3", attempt: "1", rows: "b,1" })
+
+    expect it.viewer.get("/runs/r1").json_at("missing_shards") == "[1,3]"
+    expect it.viewer.get("/runs/r1/shards/2").body
+      == `{"attempt":2,"results":{"a":{"time_ns":10.500,"spread_ns":1.500}}}`
+    expect it.viewer.get("/runs/r1/shards/1").status() == 404
+    expect it.viewer.get("/runs/r2").status() == 404
+  })
+}
+
+test "the dashboard reads each benchmark's verdict, or just the flagged ones" {
+  with_lab(it => {
+    it.upload(Form { run_id: "a", rows: "sort,100\nsort,104\nhash,50\ngone,1" })
+    it.upload(Form { run_id: "b", shard_count: "2", rows: "sort,120\nsort,121" })
+    early = it.viewer.get("/runs/b/verdicts")
+    expect early.status() == 409 and early.text_at("error") == "incomplete"
+    expect it.viewer.get("/runs/c/verdicts").status() == 404
+
+    it.upload(Form { run_id: "b", shard: "2", shard_count: "2", rows: "new,7\nhash,49" })
+    wait(1s)
+    all = it.viewer.get("/runs/b/verdicts")
+    expect all.text_at("comparison.baseline_run_id") == "a" and all.int_at("verdicts.size") == 4
+    expect all.json_at("verdicts.0")
+      == `{"benchmark":"gone","verdict":"removed","baseline":{"time_ns":1.000,"spread_ns":0.000}}`
+    expect all.text_at("verdicts.1.verdict") == "passed"
+    expect all.json_at("verdicts.1.slowdown_ns") == "-1.000"
+    expect all.json_at("verdicts.2")
+      == `{"benchmark":"new","verdict":"added","run":{"time_ns":7.000,"spread_ns":0.000}}`
+
+    expect it.viewer.get("/runs/b/verdicts?only_flagged=true").json_at("verdicts")
+      == `[{"benchmark":"sort","verdict":"flagged","run":{"time_ns":120.000,"spread_ns":1.000},`
+        + `"baseline":{"time_ns":100.000,"spread_ns":4.000},`
+        + `"slowdown_ns":20.000,"noise_band_ns":4.000}]`
+  })
+}
+
+test "while a retry is being compared, the dashboard doesn't get the old verdicts" {
+  with_lab(it => {
+    it.upload(Form { run_id: "a", rows: "sort,100" })
+    it.upload(Form { run_id: "b", rows: "sort,100" })
+    wait(1s)
+    expect it.admin.get("/runs/b/verdicts").text_at("verdicts.0.verdict") == "passed"
+
+    set_disk_fault(:slow(5s))
+    expect send(it.machine, Form { run_id: "b", attempt: "2", rows: "sort,200" }).status() == 200
+    expect it.admin.get("/runs/b").text_at("status") == "comparing"
+    expect it.admin.get("/runs/b/verdicts").text_at("error") == "comparing"
+
+    set_disk_fault(:ok)
+    wait(1m)
+    expect it.admin.get("/runs/b/verdicts").text_at("verdicts.0.verdict") == "flagged"
+  })
+}
 
 // Gets a page of the class's runs, or of all runs if that's empty.
 fn Lab.page(self, class: Str, from: Str, limit: Int = 2) -> Reply {
@@ -14,6 +71,22 @@ fn ids_in(page: Reply) -> List<Text> {
 }
 
 fn is_bad_from(reply: Reply) -> Bool { reply.status() == 400 and reply.text_at("field") == "from" }
+
+test "runs are listed newest first, in pages, for one class or for all" {
+  with_lab(it => {
+    for (run_id, machine_class) in [("b", "arm"), ("c", "arm64"), ("a", "arm")] {
+      it.upload(Form { run_id, machine_class })
+    }
+
+    first = it.admin.get("/runs?limit=2")
+    expect first.text_at("runs.0.run_id") == "a" and first.text_at("runs.1.run_id") == "c"
+    second = it.admin.get("/runs?limit=2&from={first.text_at("next")}")
+    expect second.text_at("runs.0.run_id") == "b" and second.json_at("next") == "null"
+
+    arm = it.admin.get("/runs?machine_class=arm")
+    expect arm.int_at("runs.size") == 2 and arm.text_at("runs.1.run_id") == "b"
+  })
+}
 
 test "a page's next outlasts a new run and a restart, and junk in its place is refused" {
   class = each("arm", "")
