@@ -2,7 +2,7 @@
 import server/scenarios {
   TestClient, anonymous, kill, power_loss, send_sigterm, set_disk_fault, start, wait,
 }
-import ./lab { Form, holder_of, send, try_login, with_lab }
+import ./lab { Form, entries_of, holder_of, send, try_login, with_lab }
 
 with scenarios
 
@@ -65,6 +65,37 @@ test "starting with a new admin shuts out a stolen login for good, and leaves th
       start(["ADMIN_NAME={name}", "ADMIN_PASSWORD={password}"])
       expect second.get("/runs").status() == 200
       expect_shut_out(thief)
+    }
+  })
+}
+
+test "an old admin's withdrawals and acceptances stay in force until the new one undoes them" {
+  with_lab(it => {
+    for class in ["a", "b"] {
+      it.upload(Form { run_id: "{class}1", machine_class: class })
+      it.upload(Form { run_id: "{class}2", machine_class: class, rows: "sort,130" })
+    }
+
+    it.withdraw("a2")
+    id = it.accept([("sort", "b2", "130")], class: "b")
+
+    start(["ADMIN_NAME=second"])
+    second = lab.log_in("second")
+    wait(1s)
+    for class in ["a", "b"] {
+      expect entries_of(second.get("/classes/{class}/regressions")).is_empty()
+    }
+
+    runs = second.get("/runs")
+    expect runs.text_at("runs.2.run_id") == "a2" and runs.text_at("runs.2.status") == "withdrawn"
+    expect second.get("/classes/b/acceptances").text_at("acceptances.0.id") == id
+
+    expect lab.restore(second, "a2").status() == 204
+    expect second.delete("/classes/b/acceptances/{id}").status() == 204
+    wait(1s)
+    for class in ["a", "b"] {
+      expect entries_of(second.get("/classes/{class}/regressions"))
+        == ["sort since {class}2: 130 in {class}2, from 100 in {class}1"]
     }
   })
 }

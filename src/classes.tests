@@ -126,6 +126,14 @@ test "a class with no run that counts has no list" {
   })
 }
 
+test "a class that's unknown has no list, and no acceptances" {
+  with_lab(it => {
+    expect it.viewer.get(list_path).status() == 404
+    listed = it.viewer.get(acceptances_path)
+    expect listed.status() == 200 and listed.body == `{"acceptances":[]}`
+  })
+}
+
 test "an acceptance closes just what it names, until that slows again or it's undone" {
   with_lab(it => {
     it.upload_runs(["a,100\nb,100", "a,130\nb,130"])
@@ -273,6 +281,16 @@ test "an acceptance needs a reason and 1 to 1,000 different benchmarks, and noth
     expect it.admin.post(acceptances_path, "reason=meant", :form).status() == 400
     expect lab.accept(it.admin, all[..1_000], "é".repeat(250)).status() == 201
     expect it.list() == ["b1000 since r2: 130 in r2, from 100 in r1"]
+  })
+}
+
+test "an acceptance's body may have 4 MiB" {
+  with_lab(it => {
+    it.upload_runs(["sort,100", "sort,130"])
+    wait(1s)
+    body = `{"reason":"meant","regressions":[{"benchmark":"sort","run_id":"r2","time_ns":130}]}`
+    expect it.admin.post(acceptances_path, body.pad_end(4_194_305)).status() == 413
+    expect it.admin.post(acceptances_path, body.pad_end(4_194_304)).status() == 201
   })
 }
 

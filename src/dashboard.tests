@@ -1,6 +1,6 @@
 // Reading runs, shards and verdicts, and the list of runs in pages.
 import server/scenarios { Reply, kill, set_disk_fault, start, wait }
-import ./lab { Form, Lab, send, with_lab }
+import ./lab { Form, Lab, is_bad_field, send, with_lab }
 
 with scenarios
 
@@ -43,6 +43,19 @@ test "the dashboard reads each benchmark's verdict, or just the flagged ones" {
   })
 }
 
+test "names that differ only in case or in spaces are different benchmarks" {
+  with_lab(it => {
+    it.upload_runs(["sort,100", "sort,100\nSort,200\n sort,200\nsort ,200"])
+    expect it.list().is_empty()
+    reply = it.viewer.get("/runs/r2/verdicts")
+    shown = List.filled_by(reply.int_at("verdicts.size"), i => {
+      "{reply.text_at("verdicts.{i}.benchmark")}: {reply.text_at("verdicts.{i}.verdict")}"
+    })
+
+    expect shown == [" sort: added", "Sort: added", "sort: passed", "sort : added"]
+  })
+}
+
 test "while a retry is being compared, the dashboard doesn't get the old verdicts" {
   with_lab(it => {
     it.upload(Form { run_id: "a", rows: "sort,100" })
@@ -70,8 +83,6 @@ fn ids_in(page: Reply) -> List<Text> {
   List.filled_by(page.int_at("runs.size"), i => page.text_at("runs.{i}.run_id"))
 }
 
-fn is_bad_from(reply: Reply) -> Bool { reply.status() == 400 and reply.text_at("field") == "from" }
-
 test "runs are listed newest first, in pages, for one class or for all" {
   with_lab(it => {
     for (run_id, machine_class) in [("b", "arm"), ("c", "arm64"), ("a", "arm")] {
@@ -85,6 +96,28 @@ test "runs are listed newest first, in pages, for one class or for all" {
 
     arm = it.admin.get("/runs?machine_class=arm")
     expect arm.int_at("runs.size") == 2 and arm.text_at("runs.1.run_id") == "b"
+  })
+}
+
+test "a page has 50 runs, or a limit of 1 to 200, and its next works in any list with that run" {
+  with_lab(it => {
+    for i in 1..=51 {
+      it.upload(Form { run_id: "r{i}", machine_class: if i % 2 == 1 { "arm" } else { "x86" } })
+    }
+
+    first = it.viewer.get("/runs")
+    expect ids_in(first) == List.filled_by(50, i => "r{51 - i}")
+    second = it.viewer.get("/runs?from={first.text_at("next")}")
+    expect ids_in(second) == ["r1"] and second.json_at("next") == "null"
+    expect ids_in(it.viewer.get("/runs?limit=200")) == ids_in(first) + ids_in(second)
+    for limit in [0, 201] {
+      expect is_bad_field(it.viewer.get("/runs?limit={limit}"), "limit")
+    }
+
+    arm = it.viewer.get("/runs?machine_class=arm&limit=2")
+    expect ids_in(arm) == ["r51", "r49"]
+    expect ids_in(it.viewer.get("/runs?limit=3&from={arm.text_at("next")}"))
+      == ["r48", "r47", "r46"]
   })
 }
 
@@ -103,8 +136,10 @@ test "a page's next outlasts a new run and a restart, and junk in its place is r
     third = it.page(class, second.text_at("next"))
     expect ids_in(third) == ["r1"] and third.json_at("next") == "null"
 
-    for junk in ["junk", "!"] { expect is_bad_from(it.page(class, junk)) }
-    for bytes in ["%ff", "%"] { expect is_bad_from(it.viewer.get("/runs?from={bytes}")) }
+    for junk in ["junk", "!"] { expect is_bad_field(it.page(class, junk), "from") }
+    for bytes in ["%ff", "%"] {
+      expect is_bad_field(it.viewer.get("/runs?from={bytes}"), "from")
+    }
   })
 }
 
@@ -143,10 +178,10 @@ test "following next gives each run once, and one that's mangled or another clas
       while page.json_at("next") != "null" {
         next = page.text_at("next")
         for mangled in slips.map(slip => slip.mangle(next)).filter(text => text != next) {
-          expect is_bad_from(it.page(class, mangled))
+          expect is_bad_field(it.page(class, mangled), "from")
         }
 
-        expect is_bad_from(it.page(other_class, next))
+        expect is_bad_field(it.page(other_class, next), "from")
         expect ids_in(page).size == limit
         page = it.page(class, next, limit)
         expect not ids_in(page).is_empty()

@@ -1,6 +1,6 @@
 // Uploading shards, and the forms that are refused.
 import server/scenarios { TestClient, power_loss, start }
-import ./lab { Form, send, send_file, send_parts, with_lab }
+import ./lab { Form, is_bad_field, send, send_file, send_parts, with_lab }
 
 with scenarios
 
@@ -59,16 +59,32 @@ test "a bad field is refused by name" {
       ("nanoseconds", Form { rows: "sort,fast" }),
     ]
 
-    for (field, form) in cases {
-      reply = send(it.machine, form)
-      expect reply.status() == 400 and reply.text_at("field") == field
-    }
+    for (field, form) in cases { expect is_bad_field(send(it.machine, form), field) }
 
     file = multipart.Part.file("results", "results.csv", "text/csv", "benchmark,nanoseconds\n")
     expect send_parts(it.machine, [file]).text_at("field") == "run_id"
     expect send_parts(it.machine, [:field("shard", "1")]).text_at("field") == "results"
     expect send_parts(it.machine, [file, file]).status() == 413
     expect it.machine.post("/shards", `{"run_id":"r1"}`).status() == 415
+  })
+}
+
+test "a form may have its file first, a byte order mark and an extra field, but no field twice" {
+  with_lab(it => {
+    parts: List<multipart.Part> = [
+      :file("results", "results.csv", "text/csv", "\u{feff}benchmark,nanoseconds\nsort,100\n"),
+      :field("machine_class", "arm"),
+      :field("shard", "1"),
+      :field("shard_count", "1"),
+      :field("attempt", "1"),
+    ]
+
+    extra = send_parts(it.machine, parts + [:field("run_id", "r1"), :field("host", "rack 7")])
+    expect extra.text_at("outcome") == "stored"
+    expect it.viewer.get("/runs/r1/shards/1").json_at("results.sort.time_ns") == "100.000"
+
+    twice = send_parts(it.machine, parts + [:field("run_id", "r2"), :field("shard", "1")])
+    expect is_bad_field(twice, "shard") and it.viewer.get("/runs/r2").status() == 404
   })
 }
 

@@ -175,6 +175,18 @@ test "a withdrawal needs a reason of 1 to 500 bytes and nothing else, and a seco
   })
 }
 
+test "a withdrawal's body may have 64 KiB, and is checked before its run is looked for" {
+  with_lab(it => {
+    body = `{"reason":"hot"}`
+    expect it.admin.post("/runs/r2/withdrawal", `{}`).status() == 400
+    expect it.admin.post("/runs/r2/withdrawal", body).status() == 404
+
+    it.upload_runs(["sort,100", "sort,130"])
+    expect it.admin.post("/runs/r2/withdrawal", body.pad_end(65_537)).status() == 413
+    expect it.admin.post("/runs/r2/withdrawal", body.pad_end(65_536)).status() == 204
+  })
+}
+
 test "a time that was accepted from a withdrawn run hides nothing, until the run is restored" {
   with_lab(it => {
     it.upload_runs(["sort,100", "sort,130", "sort,300"])
