@@ -1,5 +1,5 @@
-import ./results { Timing, Timings }
-import ./shards { Upload }
+import ./results { Timing }
+import ./samples { all_taking, expect_to_store, numbered_results, upload_of }
 import ./state { Attempt, ShardNumber }
 import ./withdrawals { restore, withdraw }
 
@@ -7,9 +7,8 @@ const now = Moment.epoch()
 
 // Uploads one of a run's two shards, in which the benchmark "sort" took this long.
 fn upload(edit state: State, run_id: RunId, shard: ShardNumber, attempt: Attempt, time: Timing) {
-  timed: Results = Map.of_pairs([("sort", Timings { fastest: time, slowest: time })])
-  sent = Upload { run_id, machine_class: "arm", shard, shard_count: 2, attempt, results: timed }
-  expect shards.receive(edit state, sent, now) is (:stored, _)
+  timed = all_taking(["sort"], time)
+  expect_to_store(edit state, upload_of(run_id, timed, shard, shard_count: 2, attempt))
 }
 
 fn upload_run(edit state: State, run_id: RunId, time: Timing, attempt: Attempt = 1) {
@@ -49,8 +48,7 @@ test "a run's results leave out those of a run whose id begins with its own" {
   var state = State.empty()
   upload_run(edit state, "r1", 100)
   upload_run(edit state, "r10", 200)
-  expect results_of(state, "r1").timed
-    == Map.of_pairs([("sort", Timings { fastest: 100, slowest: 100 })])
+  expect results_of(state, "r1").timed == all_taking(["sort"], 100)
 }
 
 test "a late retry of a run or of its baseline withdraws the verdicts until they're redone" {
@@ -134,18 +132,8 @@ test "a draft isn't saved if its run or its baseline is withdrawn meanwhile" {
 
 // Uploads one of a run's two shards, which lists the benchmarks with these numbers.
 fn upload_range(edit state: State, shard: ShardNumber, attempt: Attempt, from: Int, to: Int) {
-  var timed = Results()
-  for i in from..to { timed["b{i}"] = Timings { fastest: 1, slowest: 1 } }
-  sent = Upload {
-    run_id: "a",
-    machine_class: "arm",
-    shard,
-    shard_count: 2,
-    attempt,
-    results: timed,
-  }
-
-  expect shards.receive(edit state, sent, now) is (:stored, _)
+  timed = numbered_results(from, to)
+  expect_to_store(edit state, upload_of("a", timed, shard, shard_count: 2, attempt))
 }
 
 test "the limit on a run's benchmarks counts only the attempts that are kept" {

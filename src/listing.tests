@@ -4,7 +4,7 @@ import ./acceptances
 import ./model { Counted, Row, Whole }
 import ./regressions { Draft, Portions }
 import ./results { Nanoseconds, Results, Timings }
-import ./shards { Upload }
+import ./samples { expect_to_store, upload_of }
 import ./state { Acceptance, Accepted }
 import ./tracks { Mark }
 import ./withdrawals
@@ -89,19 +89,8 @@ fn World.upload(edit self, sent: Sent) {
     timed[name] = Timings { fastest, slowest: fastest + Nanoseconds.units(summary.spread_ns.units) }
   }
 
-  upload = Upload {
-    run_id: "r{sent.run}",
-    machine_class: "arm",
-    shard: sent.shard(),
-    shard_count: sent.shard_count(),
-    attempt: @log.size,
-    results: timed,
-  }
-
-  @change(sent.run, (state, _) => {
-    expect shards.receive(edit state, upload, Moment.epoch()) is (:stored, _)
-  })
-
+  upload = upload_of("r{sent.run}", timed, sent.shard(), sent.shard_count(), attempt: @log.size)
+  @change(sent.run, (state, _) => expect_to_store(edit state, upload))
   @log.push(sent)
 }
 

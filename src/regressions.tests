@@ -1,5 +1,4 @@
-import ./results { Results, Timing, Timings }
-import ./shards { Upload }
+import ./samples { all_taking, exactly, expect_to_store, upload_of }
 import ./state { Acceptance, Accepted, Attempt, ShardNumber }
 import ./tracks { Mark }
 import ./withdrawals { restore, withdraw }
@@ -13,10 +12,8 @@ fn upload(
   shard: ShardNumber = 1,
   shard_count: ShardNumber = 1,
 ) {
-  var timed = Results()
-  for name in ["a", "b", "c"] { timed[name] = Timings { fastest: time, slowest: time } }
-  sent = Upload { run_id, machine_class: "arm", shard, shard_count, attempt, results: timed }
-  expect shards.receive(edit state, sent, Moment.epoch()) is (:stored, _)
+  timed = all_taking(["a", "b", "c"], time)
+  expect_to_store(edit state, upload_of(run_id, timed, shard, shard_count, attempt))
 }
 
 const small = Portions { batch: 2 }
@@ -221,20 +218,11 @@ fn Suite.upload(self, edit state: State, run: Int) {
   var parts = List.filled(@shard_count, Results())
   for i in 0..@fixed + @set_size {
     name: Name = if i < @fixed { "{i}" } else { "{i}-{run % @sets}" }
-    parts[i % @shard_count][name] = Timings { fastest: 100, slowest: 100 }
+    parts[i % @shard_count][name] = exactly(100)
   }
 
   for i, timed in take parts {
-    sent = Upload {
-      run_id: "r{run}",
-      machine_class: "arm",
-      shard: i + 1,
-      shard_count: @shard_count,
-      attempt: 1,
-      results: timed,
-    }
-
-    expect shards.receive(edit state, sent, Moment.epoch()) is (:stored, _)
+    expect_to_store(edit state, upload_of("r{run}", timed, shard: i + 1, @shard_count))
   }
 }
 

@@ -1,10 +1,8 @@
-import ./results { Timings }
+import ./samples { numbered_results, upload_of }
 
 // An upload of one of run r1's two shards, which lists this many benchmarks.
-fn upload_of(shard: ShardNumber, attempt: Attempt, benchmark_count: Size) -> Upload {
-  var found = Results()
-  for i in 0..benchmark_count { found["b{i}"] = Timings { fastest: 1, slowest: 1 } }
-  Upload { run_id: "r1", machine_class: "arm", shard, shard_count: 2, attempt, results: found }
+fn shard_of(shard: ShardNumber, attempt: Attempt, benchmark_count: Size) -> Upload {
+  upload_of("r1", numbered_results(0, benchmark_count), shard, shard_count: 2, attempt)
 }
 
 type SmallAttempt = Int where 0 <= it <= 5
@@ -12,7 +10,7 @@ type SmallAttempt = Int where 0 <= it <= 5
 test "the highest attempt is kept, whatever the order" (attempts: List<SmallAttempt>) {
   var state = State.empty()
   for attempt in attempts {
-    _ = accept(edit state, upload_of(1, attempt, attempt), Moment.epoch())
+    _ = accept(edit state, shard_of(1, attempt, attempt), Moment.epoch())
   }
 
   kept = state.shards.get(("r1", 1))
@@ -22,8 +20,8 @@ test "the highest attempt is kept, whatever the order" (attempts: List<SmallAtte
 
 test "retries that move benchmarks between shards are kept, whichever comes first" {
   var state = State.empty()
-  first_attempts = [upload_of(1, 1, 30_000), upload_of(2, 1, 20_000)]
-  var retries: List<Upload> = [upload_of(1, 2, 20_000), upload_of(2, 2, 30_000)]
+  first_attempts = [shard_of(1, 1, 30_000), shard_of(2, 1, 20_000)]
+  var retries: List<Upload> = [shard_of(1, 2, 20_000), shard_of(2, 2, 30_000)]
   if each(false, true) { retries.reverse() }
 
   for upload in first_attempts { expect accept(edit state, upload, Moment.epoch()) is :stored }

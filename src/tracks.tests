@@ -1,4 +1,4 @@
-fn between(fastest: Timing, slowest: Timing) -> Timings { Timings { fastest, slowest } }
+import ./samples { between }
 
 // Returns the track after runs 1, 2 and so on, which have these timings.
 fn after_noisy(runs: [Timings?], floor: Floor = 2) -> Track {

@@ -1,6 +1,4 @@
-fn between(fastest: Timing, slowest: Timing) -> Timings { Timings { fastest, slowest } }
-
-fn exactly(time: Timing) -> Timings { between(time, time) }
+import ./samples { between, exactly }
 
 fn is_flagged(now: Timings, baseline: Timings, floor: Floor) -> Bool {
   verdict_on(now, baseline, floor) is :flagged(_)
