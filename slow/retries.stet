@@ -5,7 +5,7 @@ import exec
 import tasks
 import web
 import ../test/built {
-  flagged_count, header, list_of, max_benchmarks, rows, sign_in, start, upload,
+  flagged_count, header, list_of, max_benchmarks, restore, rows, sign_in, start, upload, withdraw,
 }
 
 fn named_rows(prefix: Str, count: Int) -> Text {
@@ -36,17 +36,11 @@ const shard_count = 100
 fn change_night(admin: web.Client, machine: web.Client, night: Int, file: Str) -> Duration {
   _ = list_of(admin, "arm")
   (id, previous_id) = ("r{night}", "r{night - 1}")
-  path: Url = "/runs/{id}/withdrawal"
-  body = web.Body.bytes("application/json", `{"reason":"hot"}`)
   waits = [
     time_to_list(admin, "arm", id, () => upload(machine, id, 1, shard_count, 2, file)),
     time_to_list(admin, "arm", id, () => upload(machine, id, 1, shard_count, 3, file)),
-    time_to_list(admin, "arm", previous_id, () => {
-      _ = admin.request(path, web.Request { method: "POST", body })
-    }),
-    time_to_list(admin, "arm", id, () => {
-      _ = admin.request(path, web.Request { method: "DELETE" })
-    }),
+    time_to_list(admin, "arm", previous_id, () => withdraw(admin, id)),
+    time_to_list(admin, "arm", id, () => restore(admin, id)),
   ]
 
   Log.line(

@@ -66,6 +66,16 @@ pub fn upload(
   _ = machine.request("/shards", web.Request { method: "POST", body, timeout: 2m })
 }
 
+// The reason is JSON, so that a script can choose how it's escaped.
+pub fn withdraw(admin: web.Client, run_id: Str, reason_json: Str = `"hot"`) {
+  body = web.Body.bytes("application/json", "\{\"reason\":{reason_json}}")
+  _ = admin.request("/runs/{run_id}/withdrawal", web.Request { method: "POST", body })
+}
+
+pub fn restore(admin: web.Client, run_id: Str) {
+  _ = admin.request("/runs/{run_id}/withdrawal", web.Request { method: "DELETE" })
+}
+
 pub fn get<T: Json + Owned>(admin: web.Client, path: Url) -> T {
   json.decode<T>(admin.request(path, web.Request { max_body: 64 << 20, timeout: 2m }).body)
 }
@@ -83,7 +93,7 @@ pub fn flagged_count(admin: web.Client, run_id: Str) -> Int {
 pub fn list_of(admin: web.Client, class: Str) -> Regressions {
   for _ in 0..30_000 {
     return get<Regressions>(admin, "/classes/{class}/regressions") catch error.Error(e) {
-      if not "{e.detail()}".contains("409") { fail e }
+      if e.code != "409" { fail e }
       _ = tasks.sleep(10ms)
       continue
     }

@@ -7,8 +7,8 @@ import tasks
 import unix
 import web
 import ./built {
-  Run, Regressions, flagged_count, get, header, list_of, max_benchmarks, rows, sign_in, start,
-  upload,
+  Run, Regressions, flagged_count, get, header, list_of, max_benchmarks, restore, rows, sign_in,
+  start, upload, withdraw,
 }
 
 data Verdict is Json { benchmark: Text }
@@ -49,14 +49,12 @@ fn accept_the_most(admin: web.Client, machine: web.Client) {
 // Withdraws the largest run, for the longest reason, and restores it. Run "split" comes before it,
 // with the same times as run "slower", which comes after.
 fn withdraw_the_largest(admin: web.Client) {
-  path: Url = "/runs/full/withdrawal"
-  body = web.Body.bytes("application/json", "\{\"reason\":{escaped("r".repeat(500))}}")
-  _ = admin.request(path, web.Request { method: "POST", body })
+  withdraw(admin, "full", escaped("r".repeat(500)))
   if get<Run>(admin, "/runs/full").status != "withdrawn" { panic("it's withdrawn") }
   if flagged_count(admin, "slower") != 0 { panic("a withdrawn run is no baseline") }
   if list_of(admin, "arm").run_id != "slower" { panic("the list is of the latest run") }
 
-  _ = admin.request(path, web.Request { method: "DELETE" })
+  restore(admin, "full")
   if flagged_count(admin, "slower") != max_benchmarks { panic("it's the baseline again") }
   if list_of(admin, "arm").run_id != "slower" { panic("the list is of the latest run") }
 }
@@ -94,8 +92,7 @@ fn retry_the_first_night(admin: web.Client, machine: web.Client) {
 
 fn withdraw_the_first_night(admin: web.Client) {
   began = Clock.monotonic()
-  body = web.Body.bytes("application/json", `{"reason":"a faster machine"}`)
-  _ = admin.request("/runs/night-1/withdrawal", web.Request { method: "POST", body })
+  withdraw(admin, "night-1")
   if not list_of(admin, "nightly").regressions.is_empty() { panic("nothing has slowed since") }
   Log.line("the withdrawal of night 1 was listed after {Clock.monotonic() - began}")
 }
