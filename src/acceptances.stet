@@ -1,8 +1,8 @@
 // Accepting regressions that were meant, and undoing that.
-import ./regressions { is_behind, is_caught_up }
+import ./benchmark_track { Mark, Track }
 import ./results { Name, Timing }
 import ./state { Acceptance, Accepted, MachineClass, RunId, State }
-import ./tracks { Mark, Track }
+import ./track_updates { is_behind, is_caught_up }
 import ./verdicts { Floor }
 
 pub type Refusal = comparing | not_open

@@ -6,9 +6,9 @@ import server/http { Request, Response, Staff }
 import server/verbs { Verbs }
 import ./acceptances
 import ./access { Viewer }
-import ./listing { list_view }
+import ./regression_list { list_view }
 import ./state { database, Acceptance, Accepted, MachineClass, Reason, RunId, State }
-import ./tracker
+import ./track_job
 import ./verdicts { Floor }
 
 const max_accepted = 1_000
@@ -74,7 +74,7 @@ fn accept(
     made = Acceptance { accepted_at: tx.now, reason: new.reason, regressions: new.regressions }
     acceptances.accept(edit state, class, id, made, floor) catch refusal {
       fail match refusal {
-        :comparing => listing.comparing()
+        :comparing => regression_list.comparing()
         :not_open => error.conflict("a regression doesn't match the current list", code: "not_open")
       }
     }
@@ -109,6 +109,6 @@ fn undo(admin: Staff<Text>, request: Request, machine_class: MachineClass, id: S
     http.empty(204)
   })
 
-  tracker.enqueue(machine_class)
+  track_job.enqueue(machine_class)
   response
 }

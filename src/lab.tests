@@ -3,8 +3,8 @@
 import json
 import multipart
 import server/scenarios { Reply, TestClient, anonymous, as_user, wait }
-import ./listing
 import ./main
+import ./regression_list
 
 pub const admin_settings: [Str] = ["ADMIN_NAME=admin", "ADMIN_PASSWORD=a long password"]
 
@@ -130,7 +130,7 @@ pub fn Lab.withdraw(self, run_id: Str, reason: Str = "hot") {
 pub fn Lab.restore(self, run_id: Str) { expect restore(@admin, run_id).status() == 204 }
 
 pub fn entries_of(reply: Reply) -> List<Text> {
-  json.decode<List<listing.RegressionView>>(reply.json_at("regressions")).map(it => {
+  json.decode<List<regression_list.RegressionView>>(reply.json_at("regressions")).map(it => {
     time = "{it.time_ns.text().without_trailing_zeros()} in {it.run_id}"
     reference = "{it.reference_ns.text().without_trailing_zeros()} in {it.reference_run_id}"
     "{it.benchmark} since {it.since_run_id}: {time}, from {reference}"

@@ -12,14 +12,14 @@ import server/saved_state_disk
 import server/work_queue
 import ./access { admin_role }
 import ./accounts
-import ./background
 import ./classes
+import ./comparison_job
 import ./dashboard
 import ./keys
 import ./overload
-import ./regressions { Portions }
 import ./state { database }
-import ./tracker
+import ./track_job
+import ./track_updates { Portions }
 import ./upload
 import ./verdicts { Floor }
 import ./withdrawal_routes
@@ -33,8 +33,8 @@ fn add_routes(edit router: http.Router<Text>, floor: Floor, portions: Portions) 
   dashboard.add_routes(edit router)
   withdrawal_routes.add_routes(edit router)
   classes.add_routes(edit router, floor)
-  background.add_tasks(edit router, floor)
-  tracker.add_tasks(edit router, floor, portions)
+  comparison_job.add_tasks(edit router, floor)
+  track_job.add_tasks(edit router, floor, portions)
   router.health("/healthz", () => true)
 }
 
@@ -56,8 +56,8 @@ pub fn serve(portions: Portions, limits: http.Config = http.Config {}) {
   // Check the settings first, since opening the data may upgrade it, and that can't be undone.
   http_config.validate(host)
   with saved_state.Store = saved_state_disk.open(database),
-      background.Queue = work_queue.new(background.queue_capacity),
-      tracker.Queue = work_queue.new(background.queue_capacity) {
+      comparison_job.Queue = work_queue.new(comparison_job.queue_capacity),
+      track_job.Queue = work_queue.new(comparison_job.queue_capacity) {
     accounts.set_up_admin()
     cores.each(config.core_count(port), _ => {
       http.serve(

@@ -4,7 +4,7 @@ import tasks
 import server/scenarios { start, wait }
 import ./lab { Form, Lab, numbered_rows, send, with_lab }
 import ./main as server
-import ./regressions { Portions }
+import ./track_updates { Portions }
 
 with scenarios
 

@@ -3,10 +3,10 @@ import json { Json }
 import server/saved_state { Tx }
 import server/store
 import ./baselines { successor_of }
+import ./benchmark_track { Track }
 import ./comparisons { basis_of, Draft, is_accounted_for, is_saved }
 import ./results { Name, Results, Timing }
 import ./revisions { follows }
-import ./tracks { Track }
 import ./validity { is_valid }
 import ./verdicts { Floor, Verdicts }
 

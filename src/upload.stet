@@ -5,12 +5,12 @@ import multipart
 import server/http { Request }
 import server/verbs { Verbs }
 import ./access { Machine }
-import ./background
+import ./comparison_job
 import ./overload
 import ./results
 import ./shards { Outcome, Refusal, Upload }
 import ./state { database, MachineClass, RunId, ShardNumber }
-import ./tracker
+import ./track_job
 
 const max_upload_bytes = 32 << 20
 
@@ -40,11 +40,11 @@ fn upload_shard(machine: Machine, edit out: http.Stream, request: Request) {
     (Receipt { outcome, is_run_complete: run.is_complete() }, due)
   })
 
-  for id in due_ids { background.enqueue(id) }
+  for id in due_ids { comparison_job.enqueue(id) }
 
   // The tracks have to get past a run that has become complete, even if it's withdrawn.
   if receipt.outcome is :stored and receipt.is_run_complete {
-    tracker.enqueue(upload.machine_class)
+    track_job.enqueue(upload.machine_class)
   }
 
   out.send(http.json_of(200, receipt))

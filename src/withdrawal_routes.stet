@@ -4,9 +4,9 @@ import error
 import json { Json }
 import server/http { Staff }
 import server/verbs { Verbs }
-import ./background
+import ./comparison_job
 import ./state { database, Reason, RunId }
-import ./tracker
+import ./track_job
 import ./withdrawals
 
 pub fn add_routes(edit router: http.Router<Text>) {
@@ -36,7 +36,7 @@ fn restore(admin: Staff<Text>, run_id: RunId) {
 }
 
 fn start_background(run_id: RunId, due_ids: [RunId]) {
-  for id in due_ids { background.enqueue(id) }
+  for id in due_ids { comparison_job.enqueue(id) }
   run = database.state().runs.get(run_id) else panic("no run is ever removed")
-  tracker.enqueue(run.machine_class)
+  track_job.enqueue(run.machine_class)
 }

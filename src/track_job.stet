@@ -7,9 +7,9 @@ import server/http
 import server/rules
 import server/store
 import server/work_queue
-import ./background { sweep_interval }
-import ./regressions { Portions }
+import ./comparison_job { sweep_interval }
 import ./state { database, MachineClass }
+import ./track_updates { Portions }
 import ./verdicts { Floor }
 
 pub locked port Queue = work_queue.Queue<MachineClass, ()>
@@ -26,7 +26,7 @@ fn WaitingClasses.add(edit self, class: MachineClass) -> Bool { @classes.add(cla
 fn WaitingClasses.remove(edit self, class: MachineClass) { _ = @classes.swap_remove(class) }
 
 pub fn add_tasks(edit router: http.Router<Text>, floor: Floor, portions: Portions) {
-  // There must be only one worker, as src/regressions.stet says.
+  // There must be only one worker, as src/track_updates.stet says.
   router.background(() => work_queue.worker(Queue, class => take_turn(class, floor, portions)))
   router.background(() => sweep(floor))
 }
@@ -43,19 +43,21 @@ pub fn enqueue(class: MachineClass) {
 // Does one portion of the class's work, and leaves the rest until other classes have had a turn.
 fn take_turn(class: MachineClass, floor: Floor, portions: Portions) {
   Waiting.remove(class)  // This comes first, since the turn may not see a later upload.
-  if not regressions.is_behind(database.state(), class, floor) { return }
+  if not track_updates.is_behind(database.state(), class, floor) { return }
 
   drafted =
-    store.read_state(database.state(), state => regressions.draft(state, class, floor, portions))
+    store.read_state(database.state(), state => track_updates.draft(state, class, floor, portions))
   if drafted is some(draft) {
     for batch in 0..draft.batch_count() {
-      is_saved =
-        database.change(rules.no_caller(), (state, _) => regressions.save(edit state, draft, batch))
+      is_saved = database.change(
+        rules.no_caller(),
+        (state, _) => track_updates.save(edit state, draft, batch),
+      )
       if not is_saved { break }
     }
   } else {
     database.change(rules.no_caller(), (state, _) => {
-      regressions.clear(edit state, class, floor, portions)
+      track_updates.clear(edit state, class, floor, portions)
     })
   }
 
@@ -65,7 +67,7 @@ fn take_turn(class: MachineClass, floor: Floor, portions: Portions) {
 // Picks up the classes that were behind at the start, didn't fit in the queue, or failed.
 fn sweep(floor: Floor) {
   while not tasks.is_canceled() {
-    behind = store.read_state(database.state(), state => regressions.classes_behind(state, floor))
+    behind = store.read_state(database.state(), state => track_updates.classes_behind(state, floor))
     for class in behind { enqueue(class) }
     _ = tasks.sleep(sweep_interval)
   }

@@ -1,12 +1,12 @@
 // The list against the plain model, over histories that are longer than the scenes' and with the
 // background stopped at any point.
 import ./acceptances
+import ./benchmark_track { Mark }
 import ./model { Counted, Row, Whole }
-import ./regressions { Draft, Portions }
 import ./results { Nanoseconds, Results, Timings }
 import ./samples { expect_to_store, upload_of }
 import ./state { Acceptance, Accepted }
-import ./tracks { Mark }
+import ./track_updates { Draft, Portions }
 import ./withdrawals
 
 type RunNumber = Int where 0 <= it < 100
@@ -62,11 +62,11 @@ data World {
 
 fn World.floor_percent(self) -> Floor { verdicts.Percent.units(@floor.hundredths) }
 
-fn World.is_behind(self) -> Bool { regressions.is_behind(@state, "arm", @floor_percent()) }
+fn World.is_behind(self) -> Bool { track_updates.is_behind(@state, "arm", @floor_percent()) }
 
 // Returns the complete runs that the background has yet to read, or to read again.
 fn World.unread(self) -> List<RunId> {
-  through = regressions.progress_at(@state, "arm", @floor_percent())?.through else 0
+  through = track_updates.progress_at(@state, "arm", @floor_percent())?.through else 0
   @state.runs.all_by(it => it.complete).after(("arm", through)).keys()
 }
 
@@ -98,14 +98,14 @@ fn World.upload(edit self, sent: Sent) {
 fn World.work(edit self) {
   unread = @unread()
   if @saving.take() is some((draft, batch)) {
-    is_saved = regressions.save(edit @state, draft, batch)
+    is_saved = track_updates.save(edit @state, draft, batch)
     if is_saved and batch + 1 < draft.batch_count() { @saving = (draft, batch + 1) }
   } else if not @is_behind() {
     return
-  } else if regressions.draft(@state, "arm", @floor_percent(), @portions) is some(draft) {
+  } else if track_updates.draft(@state, "arm", @floor_percent(), @portions) is some(draft) {
     @saving = (draft, 0)
   } else {
-    regressions.clear(edit @state, "arm", @floor_percent(), @portions)
+    track_updates.clear(edit @state, "arm", @floor_percent(), @portions)
   }
 
   expect @unread().all(id => unread.has(id))

@@ -9,10 +9,10 @@
 // read.
 import ./acceptances
 import ./baselines { is_complete_after, next_complete }
+import ./benchmark_track { Track }
 import ./pooling { Pooled, results_of }
 import ./results { Name, Results, Timing, Timings }
 import ./state { MachineClass, Progress, Replaced, Run, RunId, State }
-import ./tracks { Track }
 import ./verdicts { Floor }
 
 type Count = Int where 1 <= it <= 1_000_000
@@ -185,7 +185,7 @@ spec fn track_in(changed: Map<Name, Update>, state: State, run: Run, name: Name)
 
 spec fn after_run(was: Track?, run: Run, accepted: Timing?, now: Timings?, floor: Floor) -> Track? {
   if was is some(track) and track.latest.run >= run.start_order { return was }
-  tracks.advance(was, run.start_order, accepted, now, floor)
+  benchmark_track.advance(was, run.start_order, accepted, now, floor)
 }
 
 // Takes the tracks through one run. Those that aren't in `changed` are as they're stored.
@@ -249,7 +249,7 @@ fn advance(
   // An earlier draft may have been saved in part.
   if update.now is some(track) and track.latest.run >= run.start_order { return }
   update.was = update.now
-  update.now = tracks.advance(update.was, run.start_order, accepted, now, floor)
+  update.now = benchmark_track.advance(update.was, run.start_order, accepted, now, floor)
 }
 
 // There's always a last batch, even if it's empty, since saving that records the progress.
