@@ -1,7 +1,5 @@
-// Runs comparisons in the background.
-//
-// The queue is in memory, so it only makes a comparison start promptly. What's still to be done is
-// in the State's `due` table, which is saved along with the upload that caused it.
+// Runs comparisons in the background. Those that are still to be done are in the State's `due`
+// table, which is saved along with the change that caused them.
 import error
 import tasks
 import server/http
@@ -9,22 +7,13 @@ import server/rules
 import server/store
 import server/work_queue
 import ./comparisons
+import ./job_queue
 import ./state { database, RunId }
 import ./verdicts { Floor }
 
 pub locked port Queue = work_queue.Queue<RunId, ()>
-
-// The runs that are waiting in the queue. Each needs only one place there, however many of its
-// shards are retried meanwhile.
-locked port Waiting = WaitingRuns { add, remove }
-default Waiting = WaitingRuns {}
-
-type WaitingRuns { ids: Set<RunId> = Set() }
-
-// Returns false if the run is waiting already.
-fn WaitingRuns.add(edit self, id: RunId) -> Bool { @ids.add(id) }
-
-fn WaitingRuns.remove(edit self, id: RunId) { _ = @ids.swap_remove(id) }
+locked port Waiting = job_queue.Waiting<RunId>
+default Waiting = job_queue.Waiting<RunId>.new()
 
 // The runs that a worker is comparing. A large one can take a minute, and mustn't take the other
 // worker too. So if it reaches the front of the queue meanwhile, the same worker does it again.
@@ -59,9 +48,7 @@ fn end_turn(id: RunId) {
   enqueue(id)
 }
 
-pub const queue_capacity = 10_000
 const worker_count = 2
-pub const sweep_interval = 30s
 
 pub fn add_tasks(edit router: http.Router<Text>, floor: Floor) {
   router.background(() => run_workers(id => compare(id, floor)))
@@ -72,7 +59,7 @@ fn run_workers(work: concurrent fn(RunId) fails error.Error) {
   tasks.each_index(worker_count, _ => work_queue.worker(Queue, id => {
     _turn = Running.start(id) else return
     loop {
-      Waiting.remove(id)  // This comes first, since the work may not see a later upload.
+      Waiting.remove(id)
       work(id)
       if not Running.repeats(id) { break }
     }
@@ -80,13 +67,7 @@ fn run_workers(work: concurrent fn(RunId) fails error.Error) {
 }
 
 // Has the workers compare a run that has just become due.
-pub fn enqueue(id: RunId) {
-  if not Waiting.add(id) { return }
-  work_queue.add(Queue, id) catch e {
-    Waiting.remove(id)
-    Log.line("a comparison is left for the next sweep: {e}")
-  }
-}
+pub fn enqueue(id: RunId) { job_queue.add(Queue, Waiting, id, work: "a comparison") }
 
 fn compare(id: RunId, floor: Floor) {
   draft =
@@ -105,6 +86,6 @@ fn sweep() {
       }
     }
 
-    _ = tasks.sleep(sweep_interval)
+    _ = tasks.sleep(job_queue.sweep_interval)
   }
 }

@@ -2,7 +2,7 @@ import sim
 import server/scenarios { wait }
 import ./lab { Form, send, with_lab }
 
-with Queue = work_queue.new(queue_capacity)
+with Queue = work_queue.new(job_queue.capacity)
 
 test "one run's retries don't fill the queue ahead of another run" {
   for _ in 0..1_000 { enqueue("retried") }

@@ -15,6 +15,7 @@ import ./accounts
 import ./classes
 import ./comparison_job
 import ./dashboard
+import ./job_queue
 import ./keys
 import ./overload
 import ./state { database }
@@ -56,8 +57,8 @@ pub fn serve(portions: Portions, limits: http.Config = http.Config {}) {
   // Check the settings first, since opening the data may upgrade it, and that can't be undone.
   http_config.validate(host)
   with saved_state.Store = saved_state_disk.open(database),
-      comparison_job.Queue = work_queue.new(comparison_job.queue_capacity),
-      track_job.Queue = work_queue.new(comparison_job.queue_capacity) {
+      comparison_job.Queue = work_queue.new(job_queue.capacity),
+      track_job.Queue = work_queue.new(job_queue.capacity) {
     accounts.set_up_admin()
     cores.each(config.core_count(port), _ => {
       http.serve(

@@ -1,29 +1,18 @@
-// Brings each class's list of regressions up to date in the background.
-//
-// It has a worker of its own, so that going through a long history never holds up a verdict. The
-// queue only makes it start promptly, since the stored data shows which classes are behind.
+// Brings each class's tracks, and so its list of regressions, up to date in the background. It has
+// a worker of its own, so that going through a long history never holds up a verdict.
 import tasks
 import server/http
 import server/rules
 import server/store
 import server/work_queue
-import ./comparison_job { sweep_interval }
+import ./job_queue
 import ./state { database, MachineClass }
 import ./track_updates { Portions }
 import ./verdicts { Floor }
 
 pub locked port Queue = work_queue.Queue<MachineClass, ()>
-
-// The classes that are waiting in the queue, where each needs only one place.
-locked port Waiting = WaitingClasses { add, remove }
-default Waiting = WaitingClasses {}
-
-type WaitingClasses { classes: Set<MachineClass> = Set() }
-
-// Returns false if the class is waiting already.
-fn WaitingClasses.add(edit self, class: MachineClass) -> Bool { @classes.add(class) }
-
-fn WaitingClasses.remove(edit self, class: MachineClass) { _ = @classes.swap_remove(class) }
+locked port Waiting = job_queue.Waiting<MachineClass>
+default Waiting = job_queue.Waiting<MachineClass>.new()
 
 pub fn add_tasks(edit router: http.Router<Text>, floor: Floor, portions: Portions) {
   // There must be only one worker, as src/track_updates.stet says.
@@ -33,16 +22,12 @@ pub fn add_tasks(edit router: http.Router<Text>, floor: Floor, portions: Portion
 
 // Has the worker look at a class that may have fallen behind.
 pub fn enqueue(class: MachineClass) {
-  if not Waiting.add(class) { return }
-  work_queue.add(Queue, class) catch e {
-    Waiting.remove(class)
-    Log.line("a list of regressions is left for the next sweep: {e}")
-  }
+  job_queue.add(Queue, Waiting, class, work: "a list of regressions")
 }
 
 // Does one portion of the class's work, and leaves the rest until other classes have had a turn.
 fn take_turn(class: MachineClass, floor: Floor, portions: Portions) {
-  Waiting.remove(class)  // This comes first, since the turn may not see a later upload.
+  Waiting.remove(class)
   if not track_updates.is_behind(database.state(), class, floor) { return }
 
   drafted =
@@ -69,6 +54,6 @@ fn sweep(floor: Floor) {
   while not tasks.is_canceled() {
     behind = store.read_state(database.state(), state => track_updates.classes_behind(state, floor))
     for class in behind { enqueue(class) }
-    _ = tasks.sleep(sweep_interval)
+    _ = tasks.sleep(job_queue.sweep_interval)
   }
 }
