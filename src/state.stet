@@ -2,11 +2,11 @@
 import json { Json }
 import server/saved_state { Tx }
 import server/store
-import ./baselines { successor_of }
 import ./benchmark_track { Track }
-import ./comparisons { basis_of, Draft, is_accounted_for, is_saved }
+import ./comparisons { Draft, is_saved }
 import ./results { Name, Results, Timing }
 import ./revisions { follows }
+import ./state_rules
 import ./validity { is_valid }
 import ./verdicts { Floor, Verdicts }
 
@@ -181,168 +181,32 @@ pub State is saved_state.Stored {
   // This runs after every change, whichever route or job made it. If a rule is broken, nothing is
   // saved.
   fn rules(before: State, after: State, edit tx: Tx) {
-    // A new table won't compile until it's listed here.
+    // A new table won't compile until it's listed here, so that someone asks what rules it needs.
     State {
-      runs,
-      shards,
-      comparisons,
+      runs: _,
+      shards: _,
+      comparisons: _,
       verdicts: _,
-      due,
-      runs_started,
-      progress,
+      due: _,
+      runs_started: _,
+      progress: _,
       tracks: _,
       replaced: _,
-      acceptances,
+      acceptances: _,
     } = after
 
-    attempts_rise = shards.all_changes(before.shards, (_, old_shard, new_shard) => {
-      was = old_shard else return true
-      new_shard is some(shard) and shard.attempt > was.attempt
-    })
-
-    kept_attempts = tx.keeps_rule("only a higher attempt replaces a shard", attempts_rise)
-    proved require kept_attempts
-
-    arrivals_are_stored = runs.all_changes(before.runs, (id, old_run, new_run) => {
-      run = new_run else return true
-      every shard in 1..=run.shard_count() {
-        if old_run is some(was) and was.has_shard(shard) {
-          run.has_shard(shard)
-        } else {
-          not run.has_shard(shard) or shards.has((id, shard))
-        }
-      }
-    })
-
-    kept_arrivals = tx.keeps_rule("a shard has arrived only if it's stored", arrivals_are_stored)
-    proved require kept_arrivals
-
-    runs_are_fixed = runs.all_changes(before.runs, (_, old_run, new_run) => {
-      was = old_run else return true
-      run = new_run else return false
-      run.machine_class == was.machine_class
-        and run.start_order == was.start_order
-        and run.shard_count() == was.shard_count()
-    })
-
-    kept_runs = tx.keeps_rule("a run keeps its class, start and count of shards", runs_are_fixed)
-    proved require kept_runs
-
-    new_runs_are_last = runs.all_changes(before.runs, (_, old_run, new_run) => {
-      run = new_run else return true
-      old_run is not none or before.runs_started < run.start_order <= runs_started
-    })
-
-    kept_order = tx.keeps_rule(
-      "a new run starts after all the others",
-      new_runs_are_last and before.runs_started <= runs_started,
-    )
-
-    proved require kept_order
-
-    // An out-of-date comparison is recognized by its revisions, so they can't miss a change.
-    revisions_rise = shards.all_changes(before.shards, ((id, _), _, _) => {
-      run = runs.get(id) else return false
-      was = before.runs.get(id) else return true
-      run.revision > was.revision
-    })
-      and runs.all_changes(before.runs, (_, old_run, new_run) => {
-        was = old_run else return true
-        new_run is some(run) and run.revision >= was.revision
-      })
-
-    kept_revisions = tx.keeps_rule("storing a shard raises its run's revision", revisions_rise)
-    proved require kept_revisions
-
-    // So an upload never brings a run back, and withdrawing or restoring one leaves its shards.
-    withdrawals_are_apart = shards.all_changes(before.shards, ((id, _), _, _) => {
-      runs.get(id)?.withdrawal_reason == before.runs.get(id)?.withdrawal_reason
-    })
-
-    kept_apart = tx.keeps_rule(
-      "no change touches both a run's shards and its withdrawal",
-      withdrawals_are_apart,
-    )
-
-    proved require kept_apart
-
-    withdrawals_revise = runs.all_changes(before.runs, (_, old_run, new_run) => {
-      was = old_run else return true
-      run = new_run else return true
-      run.is_withdrawn() == was.is_withdrawn() or run.revision > was.revision
-    })
-
-    kept_withdrawals =
-      tx.keeps_rule("withdrawing or restoring a run raises its revision", withdrawals_revise)
-    proved require kept_withdrawals
-
-    comparisons_are_fair = comparisons.all_changes(before.comparisons, (id, _, new_comparison) => {
-      comparison = new_comparison else return true
-      run = runs.get(id) else return false
-      used = comparison.basis.baseline else return run.is_comparable()
-      baseline = runs.get(used.run_id) else return false
-      run.is_comparable()
-        and baseline.is_comparable()
-        and baseline.machine_class == run.machine_class
-        and baseline.start_order < run.start_order
-    })
-
-    kept_comparisons = tx.keeps_rule(
-      "only a comparable run is compared, with an earlier comparable run of its class",
-      comparisons_are_fair,
-    )
-
-    proved require kept_comparisons
-
-    bases_are_latest = comparisons.all_changes(before.comparisons, (id, _, new_comparison) => {
-      comparison = new_comparison else return true
-      basis_of(runs, id) == comparison.basis
-    })
-
-    kept_bases = tx.keeps_rule(
-      "a run is compared with the most recent baseline, and with the latest shards of both",
-      bases_are_latest,
-    )
-
-    proved require kept_bases
-
-    // A change to a run can also put the next run's comparison out of date.
-    none_is_forgotten = due.all_changes(before.due, (id, _, _) => is_accounted_for(after, id))
-      and comparisons.all_changes(before.comparisons, (id, _, _) => is_accounted_for(after, id))
-      and runs.all_changes(before.runs, (id, _, new_run) => {
-        run = new_run else return true
-        next_id = successor_of(runs, run) else return is_accounted_for(after, id)
-        is_accounted_for(after, id) and is_accounted_for(after, next_id)
-      })
-
-    tx.guard_rule("each comparable run is compared or due, and no other is due", none_is_forgotten)
-
-    tracked_runs_are_fixed = runs.all_changes(before.runs, (_, old_run, new_run) => {
-      run = new_run else return true
-      done = progress.get(run.machine_class) else return true
-      stays_withdrawn = run.is_withdrawn() and old_run is some(was) and was.is_withdrawn()
-      not run.is_complete()
-        or stays_withdrawn
-        or (done.reach <= run.start_order and done.through < run.start_order)
-    })
-
-    kept_tracks = tx.keeps_rule(
-      "a class's tracks go back or start over if a run that they've reached changes",
-      tracked_runs_are_fixed,
-    )
-
-    proved require kept_tracks
-
-    acceptances_are_fixed = acceptances.all_changes(before.acceptances, ((class, _), was, now) => {
-      was is none or (now is none and not progress.has(class))
-    })
-
-    kept_acceptances = tx.keeps_rule(
-      "an acceptance is never edited, and undoing it starts its class's tracks over",
-      acceptances_are_fixed,
-    )
-
-    proved require kept_acceptances
+    state_rules.attempts_rise(before, after, edit tx)
+    state_rules.arrivals_are_stored(before, after, edit tx)
+    state_rules.runs_are_fixed(before, after, edit tx)
+    state_rules.new_runs_are_last(before, after, edit tx)
+    state_rules.revisions_rise(before, after, edit tx)
+    state_rules.withdrawals_are_apart(before, after, edit tx)
+    state_rules.withdrawals_revise(before, after, edit tx)
+    state_rules.comparisons_are_fair(before, after, edit tx)
+    state_rules.bases_are_latest(before, after, edit tx)
+    none_is_forgotten = state_rules.none_is_forgotten(before, after, edit tx)
+    state_rules.tracked_runs_are_fixed(before, after, edit tx)
+    state_rules.acceptances_are_fixed(before, after, edit tx)
 
     // `is_valid` also has the rule for `verdicts`, whose rows are too large to read again here.
     // The tests that break a rule on purpose skip this.

@@ -1,6 +1,6 @@
-// These tests break each rule in `State.rules` on purpose. The routes never do, so nothing else
-// would notice if a rule were weakened or removed. The rules overlap, so each test says which one
-// has to refuse.
+// These tests break each rule in src/state_rules.stet on purpose. The routes never do, so nothing
+// else would notice if a rule were weakened or removed. The rules overlap, so each test says which
+// one has to refuse.
 
 fn run_of(start_order: Int, has_arrived: List<Bool>) -> Run {
   Run { machine_class: "arm", start_order, started_at: Moment.epoch(), has_arrived }
