@@ -2,7 +2,7 @@
 import ./benchmark_track { Mark, Track }
 import ./results { Name, Timing }
 import ./state { Acceptance, Accepted, MachineClass, RunId, State }
-import ./track_updates { is_behind, is_caught_up }
+import ./track_progress { is_behind, is_caught_up }
 import ./verdicts { Floor }
 
 pub type Refusal = comparing | not_open

@@ -4,7 +4,7 @@ import json { Json }
 import ./benchmark_track { Track }
 import ./results { Name, Timing }
 import ./state { MachineClass, RunId, State }
-import ./track_updates { is_caught_up }
+import ./track_progress { is_behind, is_caught_up, progress_at }
 import ./verdicts { Floor }
 
 pub data RegressionView is Json {
@@ -23,8 +23,8 @@ pub fn list_view(state: State, class: MachineClass, floor: Floor) -> ListView {
     is_caught_up(state, class, floor) and result.floor_percent == floor
   }
 
-  if track_updates.is_behind(state, class, floor) { fail comparing() }
-  run_id = error.found(track_updates.progress_at(state, class, floor)?.latest_run_id)
+  if is_behind(state, class, floor) { fail comparing() }
+  run_id = error.found(progress_at(state, class, floor)?.latest_run_id)
 
   var views = List<RegressionView>()
   for row in state.tracks.all_with_key(it => it.open, class) {

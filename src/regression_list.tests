@@ -6,6 +6,7 @@ import ./model { Counted, Row, Whole }
 import ./results { Nanoseconds, Results, Timings }
 import ./samples { expect_to_store, upload_of }
 import ./state { Acceptance, Accepted }
+import ./track_progress
 import ./track_updates { Draft, Portions }
 import ./withdrawals
 
@@ -62,11 +63,11 @@ data World {
 
 fn World.floor_percent(self) -> Floor { verdicts.Percent.units(@floor.hundredths) }
 
-fn World.is_behind(self) -> Bool { track_updates.is_behind(@state, "arm", @floor_percent()) }
+fn World.is_behind(self) -> Bool { track_progress.is_behind(@state, "arm", @floor_percent()) }
 
 // Returns the complete runs that the background has yet to read, or to read again.
 fn World.unread(self) -> List<RunId> {
-  through = track_updates.progress_at(@state, "arm", @floor_percent())?.through else 0
+  through = track_progress.progress_at(@state, "arm", @floor_percent())?.through else 0
   @state.runs.all_by(it => it.complete).after(("arm", through)).keys()
 }
 

@@ -2,7 +2,7 @@
 import ./comparisons
 import ./results { Results }
 import ./state { Attempt, MachineClass, Run, RunId, Shard, ShardNumber, State }
-import ./track_updates
+import ./track_progress
 import ./validity { is_valid }
 
 pub data Upload {
@@ -94,7 +94,7 @@ pub fn receive(edit state: State, upload: Upload, now: Moment) -> (Outcome, List
   outcome = accept(edit state, upload, now)
   run = state.runs.get(upload.run_id) else panic("an accepted upload has a run")
   if outcome is not :stored or run.is_withdrawn() { return (outcome, []) }
-  track_updates.note_change(edit state, upload.run_id)
+  track_progress.note_change(edit state, upload.run_id)
   (outcome, comparisons.mark_due(edit state, upload.run_id, now))
 }
 

@@ -95,7 +95,7 @@ pub data Comparison {
 pub data Progress {
   floor: Floor,
   through: Int = 0,  // Every track has been through the complete runs up to this `start_order`.
-  reach: Int = 0,  // Tracks are saved in batches, so some may have got as far as this.
+  reach: Int = 0,  // No track has been through a later run. See `track_progress.needs_redo`.
   latest_run_id: RunId? = none,  // the last run up to `through` that counts toward the list
   previous_run_id: RunId? = none,  // the same, before the run at `through`
   version: Int = 0,  // of the rules that the tracks were worked out by

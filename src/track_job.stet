@@ -7,6 +7,7 @@ import server/store
 import server/work_queue
 import ./job_queue
 import ./state { database, MachineClass }
+import ./track_progress
 import ./track_updates { Portions }
 import ./verdicts { Floor }
 
@@ -28,7 +29,7 @@ pub fn enqueue(class: MachineClass) {
 // Does one portion of the class's work, and leaves the rest until other classes have had a turn.
 fn take_turn(class: MachineClass, floor: Floor, portions: Portions) {
   Waiting.remove(class)
-  if not track_updates.is_behind(database.state(), class, floor) { return }
+  if not track_progress.is_behind(database.state(), class, floor) { return }
 
   drafted =
     store.read_state(database.state(), state => track_updates.draft(state, class, floor, portions))
@@ -52,7 +53,8 @@ fn take_turn(class: MachineClass, floor: Floor, portions: Portions) {
 // Picks up the classes that were behind at the start, didn't fit in the queue, or failed.
 fn sweep(floor: Floor) {
   while not tasks.is_canceled() {
-    behind = store.read_state(database.state(), state => track_updates.classes_behind(state, floor))
+    behind =
+      store.read_state(database.state(), state => track_progress.classes_behind(state, floor))
     for class in behind { enqueue(class) }
     _ = tasks.sleep(job_queue.sweep_interval)
   }

@@ -8,11 +8,12 @@
 // Only one task may call `clear`, `draft` and `save`, since a draft builds on the tracks that it
 // read.
 import ./acceptances
-import ./baselines { is_complete_after, next_complete }
+import ./baselines { next_complete }
 import ./benchmark_track { Track }
 import ./pooling { Pooled, results_of }
 import ./results { Name, Results, Timing, Timings }
 import ./state { MachineClass, Progress, Replaced, Run, RunId, State }
+import ./track_progress { needs_redo, progress_at }
 import ./verdicts { Floor }
 
 type Count = Int where 1 <= it <= 1_000_000
@@ -38,73 +39,11 @@ fn Portions.is_full(self, track_count: Int, shards_read: Int, results_read: Int)
   track_count > @tracks or (shards_read >= @shards and is_worth_saving)
 }
 
-// Raise this if tracks that an earlier build saved won't do, and they're then worked out again.
-const version = 2
-
-// Returns the class's progress, or none if its tracks have to start over.
-pub fn progress_at(state: State, class: MachineClass, floor: Floor) -> Progress? {
-  progress = try state.progress.get(class)
-  if progress.floor == floor and progress.version == version { progress } else { none }
-}
-
-// Whether the class's tracks have been through each of its complete runs, at this floor.
-pub spec fn is_caught_up(state: State, class: MachineClass, floor: Floor) -> Bool {
-  through = if state.progress.row(class) is some(done)
-      and done.floor == floor
-      and done.version == version {
-    done.through
-  } else {
-    0
-  }
-
-  every id: RunId {
-    not (state.runs.row(id) is some(run) and is_complete_after(run, class, through))
-  }
-}
-
-pub fn is_behind(state: State, class: MachineClass, floor: Floor) -> Bool {
-  claim result == not is_caught_up(state, class, floor)
-
-  next_complete(state.runs, class, progress_at(state, class, floor)?.through else 0) is not none
-}
-
-// Returns the classes that are behind. It looks at two runs of each class at most.
-pub fn classes_behind(state: State, floor: Floor) -> List<MachineClass> {
-  var behind = List<MachineClass>()
-  var next = state.runs.all_by(it => it.complete).limit(1).values()
-  while next.pop() is some(run) {
-    class = run.machine_class
-    if is_behind(state, class, floor) { behind.push(class) }
-    next = state.runs.all_by(it => it.complete).after((class, Int.max_value())).limit(1).values()
-  }
-
-  behind
-}
-
-// Call this once the run has been withdrawn or restored, or has had a shard stored while it isn't
-// withdrawn.
-pub fn note_change(edit state: State, id: RunId) {
-  run = state.runs.get(id) else panic("only a stored run changes")
-  progress = state.progress.get(run.machine_class) else return
-  if not run.is_complete() { return }
-
-  if run.start_order < progress.reach {
-    state.progress.remove(run.machine_class)
-  } else if run.start_order == progress.through {
-    through = run.start_order - 1
-    state.progress.put(run.machine_class, Progress {
-      ..progress,
-      through,
-      latest_run_id: progress.previous_run_id,
-    })
-  }
-}
-
 // Removes a batch of the class's tracks. Once none are left, it's ready for its first run.
 pub fn clear(edit state: State, class: MachineClass, floor: Floor, portions: Portions) {
   removed = state.tracks.remove_range(:under(class), portions.batch)
   if removed.size < portions.batch {
-    state.progress.put(class, Progress { floor, version })
+    state.progress.put(class, track_progress.at_start(floor))
   } else {
     state.progress.remove(class)
   }
@@ -134,7 +73,7 @@ pub fn draft(state: State, class: MachineClass, floor: Floor, portions: Portions
   // The run at `reach` has changed or was saved only in part, so what it did is taken back first.
   // These lead the draft's batches, which are no smaller than the rows. So by the time that a batch
   // overwrites the row with its number, each track that the row was for has been saved again.
-  is_redo = start.through < start.reach
+  is_redo = needs_redo(start)
   if is_redo {
     for row in state.replaced.all().under(class) {
       replaced = row.value()

@@ -1,6 +1,7 @@
 import ./benchmark_track { Mark }
 import ./samples { all_taking, exactly, expect_to_store, upload_of }
 import ./state { Acceptance, Accepted, Attempt, ShardNumber }
+import ./track_progress { is_behind }
 import ./withdrawals { restore, withdraw }
 
 // Uploads a shard in which each of the benchmarks "a", "b" and "c" took this long.

@@ -2,7 +2,7 @@
 import ./baselines { successor_of }
 import ./comparisons
 import ./state { Reason, Run, RunId, State }
-import ./track_updates
+import ./track_progress
 import ./validity { is_valid }
 
 // Whether the run has this reason, and is otherwise as it was, as are the other runs, every shard
@@ -54,7 +54,7 @@ pub fn withdraw(edit state: State, id: RunId, reason: Reason, now: Moment) -> Li
   }
 
   state.runs.put(id, Run { ..was, withdrawal_reason: reason, revision: was.revision + 1 })
-  track_updates.note_change(edit state, id)
+  track_progress.note_change(edit state, id)
   state.due.remove(id)
 
   // A run that was incomplete was no run's baseline.
@@ -80,6 +80,6 @@ pub fn restore(edit state: State, id: RunId, now: Moment) -> List<RunId>? {
   if not was.is_withdrawn() { return none }
 
   state.runs.put(id, Run { ..was, withdrawal_reason: none, revision: was.revision + 1 })
-  track_updates.note_change(edit state, id)
+  track_progress.note_change(edit state, id)
   comparisons.mark_due(edit state, id, now)
 }
