@@ -138,7 +138,7 @@ pub type State {
   pub runs_started: Int = 0,
   pub progress: store.Table<MachineClass, Progress> = store.Table(),
   pub tracks: store.Table<(MachineClass, Name), Track, store.OnDisk, TrackIndexes> = store.Table(),
-  // These have a row for each batch of tracks that was saved.
+  // src/replaced_tracks.stet says what these rows hold.
   pub replaced: store.Table<(MachineClass, Int), List<Replaced>, store.OnDisk> = store.Table(),
   pub acceptances: store.Table<AcceptanceKey, Acceptance, store.OnDisk, AcceptanceIndexes> =
     store.Table(),

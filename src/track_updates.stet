@@ -1,9 +1,8 @@
 // Keeping each class's tracks up to date with its runs.
 //
-// A new latest run only touches the tracks of its own benchmarks, and those that it replaces are
-// kept. So if that run changes, it's taken again from those, and no other is read. Anything that
-// changes the earlier past removes the class's `Progress`, and its tracks are then cleared and
-// worked out from its first run.
+// The work is done a draft at a time. A draft is worked out from a snapshot, touches only the
+// tracks of its own runs' benchmarks, and is saved in batches. src/track_progress.stet says where
+// it starts from, and src/replaced_tracks.stet keeps what it needs to take a run back.
 //
 // Only one task may call `clear`, `draft` and `save`, since a draft builds on the tracks that it
 // read.
@@ -11,6 +10,7 @@ import ./acceptances
 import ./baselines { next_complete }
 import ./benchmark_track { Track }
 import ./pooling { Pooled, results_of }
+import ./replaced_tracks
 import ./results { Name, Results, Timing, Timings }
 import ./state { MachineClass, Progress, Replaced, Run, RunId, State }
 import ./track_progress { needs_redo, progress_at }
@@ -29,16 +29,6 @@ pub data Portions {
   batch: Count = 2_000,
 }
 
-// Saving a track takes about as long as reading this many results, or opening one shard.
-const results_per_track = 30
-
-// A draft gives way to other classes only once its reading has cost as much as its saving will. So
-// going through a history takes time in step with its results, however they're sharded.
-fn Portions.is_full(self, track_count: Int, shards_read: Int, results_read: Int) -> Bool {
-  is_worth_saving = shards_read + results_read / results_per_track >= track_count
-  track_count > @tracks or (shards_read >= @shards and is_worth_saving)
-}
-
 // Removes a batch of the class's tracks. Once none are left, it's ready for its first run.
 pub fn clear(edit state: State, class: MachineClass, floor: Floor, portions: Portions) {
   removed = state.tracks.remove_range(:under(class), portions.batch)
@@ -52,13 +42,21 @@ pub fn clear(edit state: State, class: MachineClass, floor: Floor, portions: Por
 // A benchmark's track as it's to be saved, and as it was before the run that made it so.
 data Update { now: Track?, was: Track? = none }
 
-// What a class's next runs do to its tracks. It's worked out from a snapshot, outside any change.
+// The part of a draft that one change saves.
+data Batch {
+  updates: List<(Name, Update)> = [],
+  // The rows of replaced tracks that aren't needed after this batch, since it or an earlier one
+  // saves each of their benchmarks again.
+  spent_rows: List<Int> = [],
+}
+
+// What a class's next runs do to its tracks.
 pub type Draft {
   class: MachineClass,
   from: Int,                      // the class's `through` before these runs
   revisions: List<(RunId, Int)>,  // of the runs that it read, in order
   end: Progress,
-  batches: List<List<(Name, Update)>>,
+  batches: List<Batch>,
 }
 
 pub fn Draft.batch_count(self) -> Size { @batches.size }
@@ -67,51 +65,81 @@ pub fn Draft.batch_count(self) -> Size { @batches.size }
 // cleared first.
 pub fn draft(state: State, class: MachineClass, floor: Floor, portions: Portions) -> Draft? {
   start = try progress_at(state, class, floor)
-  var end = copy start, revisions = List<(RunId, Int)>()
-  var changed = Map<Name, Update>(), batch_size: Int = portions.batch
+  var walk = Walk { class, progress: start }
+  if needs_redo(start) { walk.redo(state, portions) } else { walk.take_runs(state, portions) }
 
-  // The run at `reach` has changed or was saved only in part, so what it did is taken back first.
-  // These lead the draft's batches, which are no smaller than the rows. So by the time that a batch
-  // overwrites the row with its number, each track that the row was for has been saved again.
-  is_redo = needs_redo(start)
-  if is_redo {
-    for row in state.replaced.all().under(class) {
-      replaced = row.value()
-      batch_size = max(batch_size, replaced.size)
-      for it in replaced { changed[it.benchmark] = Update { now: it.track } }
-    }
+  Draft {
+    class,
+    from: start.through,
+    revisions: take walk.revisions,
+    end: take walk.progress,
+    batches: in_batches(take walk.changed, take walk.taken_back, portions.batch),
+  }
+}
+
+// A draft as it's being worked out.
+data Walk {
+  class: MachineClass,
+  progress: Progress,
+  changed: Map<Name, Update> = Map(),
+  taken_back: List<replaced_tracks.Row> = [],
+  revisions: List<(RunId, Int)> = [],
+  shards_read: Int = 0,
+  results_read: Int = 0,
+}
+
+// Takes back what the run at `reach` did, and goes as far as that run again. Later runs are left
+// for the next draft, since the replaced tracks can only be kept for one run at a time.
+fn Walk.redo(edit self, state: State, portions: Portions) {
+  @taken_back = replaced_tracks.rows_of(state, @class)
+  for row in @taken_back {
+    for it in row.tracks { @changed[it.benchmark] = Update { now: it.track } }
   }
 
-  var shards_read = 0, results_read = 0
-  while next_complete(state.runs, class, end.through) is some((id, run)) {
-    var latest_run_id = copy end.latest_run_id
+  @take_runs(state, portions, last_start: @progress.reach)
+}
 
-    // Neither a withdrawn run's timings count, nor the times that were accepted from it.
-    if not run.is_withdrawn() {
-      Pooled { timed, read_count } = results_of(state, id)
-      if timed is not none { latest_run_id = id }
-      accepted = acceptances.times_at(state, id)
-      add_run(edit changed, state, run, accepted, timed else Results(), floor)
-      results_read += read_count
-    }
+// Takes the next complete runs, until it has a full portion or none is left up to `last_start`.
+fn Walk.take_runs(edit self, state: State, portions: Portions, last_start: Int = Int.max_value()) {
+  while @progress.through < last_start {
+    (id, run) = next_complete(state.runs, @class, @progress.through) else break
+    @take_run(state, id, run)
+    if @is_full(portions) { break }
+  }
+}
 
-    end = Progress {
-      ..end,
-      through: run.start_order,
-      reach: max(end.reach, run.start_order),
-      latest_run_id,
-      previous_run_id: end.latest_run_id,
-    }
+fn Walk.take_run(edit self, state: State, id: RunId, run: Run) {
+  var latest_run_id = copy @progress.latest_run_id
 
-    revisions.push((id, run.revision))
-    shards_read += run.shard_count()
-    if portions.is_full(changed.size, shards_read, results_read) { break }
-
-    // A redo goes no further than its run, since `replaced` can only be for one.
-    if is_redo and end.through == start.reach { break }
+  // Neither a withdrawn run's timings count, nor the times that were accepted from it.
+  if not run.is_withdrawn() {
+    Pooled { timed, read_count } = results_of(state, id)
+    if timed is not none { latest_run_id = id }
+    accepted = acceptances.times_at(state, id)
+    add_run(edit @changed, state, run, accepted, timed else Results(), @progress.floor)
+    @results_read += read_count
   }
 
-  Draft { class, from: start.through, revisions, end, batches: in_batches(changed, batch_size) }
+  @progress = Progress {
+    ..@progress,
+    through: run.start_order,
+    reach: max(@progress.reach, run.start_order),
+    latest_run_id,
+    previous_run_id: @progress.latest_run_id,
+  }
+
+  @revisions.push((id, run.revision))
+  @shards_read += run.shard_count()
+}
+
+// Saving a track takes about as long as reading this many results, or opening one shard.
+const results_per_track = 30
+
+// A draft gives way to other classes only once its reading has cost as much as its saving will. So
+// going through a history takes time in step with its results, however they're sharded.
+fn Walk.is_full(self, portions: Portions) -> Bool {
+  is_worth_saving = @shards_read + @results_read / results_per_track >= @changed.size
+  @changed.size > portions.tracks or (@shards_read >= portions.shards and is_worth_saving)
 }
 
 spec fn track_in(changed: Map<Name, Update>, state: State, run: Run, name: Name) -> Track? {
@@ -192,15 +220,30 @@ fn advance(
 }
 
 // There's always a last batch, even if it's empty, since saving that records the progress.
-fn in_batches(take changed: Map<Name, Update>, size: Int) -> List<List<(Name, Update)>> {
-  var batches = List<List<(Name, Update)>>(), batch = List<(Name, Update)>()
-  for name, update in take changed {
-    if batch.size == size { batches.push(replace(edit batch, [])) }
-    batch.push((name, update))
+fn in_batches(
+  take changed: Map<Name, Update>,
+  take taken_back: List<replaced_tracks.Row>,
+  size: Int,
+) -> List<Batch> {
+  var batches: List<Batch> = [Batch {}]
+
+  // These go first, a row at a time, so that rows don't pile up if redos keep being cut short.
+  for row in take taken_back {
+    for it in take row.tracks {
+      update = changed.swap_remove(it.benchmark) else continue  // An earlier row had it too.
+      add_update(edit batches, it.benchmark, update, size)
+    }
+
+    batches[batches.size - 1].spent_rows.push(row.number)
   }
 
-  batches.push(batch)
+  for name, update in take changed { add_update(edit batches, name, update, size) }
   batches
+}
+
+fn add_update(edit batches: List<Batch>, take name: Name, update: Update, size: Int) {
+  if batches[batches.size - 1].updates.size == size { batches.push(Batch {}) }
+  batches[batches.size - 1].updates.push((name, update))
 }
 
 // Whether the draft's runs are still the class's next complete ones, and haven't changed.
@@ -223,10 +266,26 @@ pub fn save(edit state: State, finished: Draft, batch: Int) -> Bool {
   if not finished.is_current(state) { return false }
 
   (class, reach) = (finished.class, finished.end.reach)
-  if state.progress.get(class)?.reach != reach { forget_replaced(edit state, class, from: 0) }
+  extend_reach(edit state, class, reach)
+  save_batch(edit state, class, reach, finished.batches[batch])
 
+  // Until this, the class `needs_redo`, which is what mends a draft that's saved only in part.
+  if batch == finished.batch_count() - 1 { state.progress.put(class, finished.end) }
+  true
+}
+
+// Once any track gets to a later run, that's the one that can be taken back.
+fn extend_reach(edit state: State, class: MachineClass, reach: Int) {
+  if state.progress.get(class)?.reach == reach { return }
+  replaced_tracks.remove_all(edit state, class)
+  _ = state.progress.update(class, progress => { progress.reach = reach })
+}
+
+// A track and the one that it replaces are saved in the same change, so no crash comes between
+// them.
+fn save_batch(edit state: State, class: MachineClass, reach: Int, batch: Batch) {
   var replaced = List<Replaced>()
-  for (benchmark, update) in finished.batches[batch] {
+  for (benchmark, update) in batch.updates {
     match update.now {
       some(track) => state.tracks.put((class, benchmark), track)
       none => state.tracks.remove((class, benchmark))
@@ -235,19 +294,6 @@ pub fn save(edit state: State, finished: Draft, batch: Int) -> Bool {
     if update.now?.latest.run == reach { replaced.push(Replaced { benchmark, track: update.was }) }
   }
 
-  state.replaced.put((class, batch), replaced)
-  if batch == finished.batch_count() - 1 {
-    forget_replaced(edit state, class, from: batch + 1)
-    state.progress.put(class, finished.end)
-  } else {
-    _ = state.progress.update(class, progress => { progress.reach = reach })
-  }
-
-  true
-}
-
-fn forget_replaced(edit state: State, class: MachineClass, from: Int) {
-  for key in state.replaced.all().under(class).from((class, from)).keys() {
-    state.replaced.remove(key)
-  }
+  for number in batch.spent_rows { replaced_tracks.remove_row(edit state, class, number) }
+  replaced_tracks.add_row(edit state, class, replaced)
 }

@@ -210,6 +210,21 @@ test "a retry still counts if a new run follows it, and saving is cut short" {
   expect catch_up(edit state) == ["r2", "r3"] and track_of_each(state).open_since == 3
 }
 
+test "redos that keep being cut short don't pile up replaced tracks, or lose one" {
+  var state = after_first_run()
+  upload(edit state, "r2", 130)
+  _ = catch_up(edit state)
+  for attempt in 2..=10 {
+    upload(edit state, "r2", 130, attempt)
+    expect save(edit state, draft_of(state), 0)
+    expect replaced_tracks.rows_of(state, "arm").size <= 2
+  }
+
+  _ = withdraw(edit state, "r2", "hot", Moment.epoch())
+  expect catch_up(edit state) == ["r2"]
+  expect track_of_each(state) == Track.starting_at(Mark { run: 1, time: 100 })
+}
+
 // Each run has the fixed benchmarks and the next of the sets, dealt out among its shards.
 data Suite { fixed: Int, set_size: Int, sets: Int, shard_count: ShardNumber, runs: Int }
 
@@ -236,7 +251,7 @@ fn Suite.saves(self, portions: Portions) -> Int {
   while is_behind(state, "arm", floor: 2) {
     made = draft_of(state, portions)
     for batch in 0..made.batch_count() { expect save(edit state, made, batch) }
-    saves += made.batches.sum(batch => batch.size)
+    saves += made.batches.sum(batch => batch.updates.size)
   }
 
   saves
