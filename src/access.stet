@@ -2,11 +2,19 @@
 import error
 import json { Json }
 import server/api_keys
+import server/auth
 import server/http { SignedIn }
 import server/verbs { NoDatabase }
 import ./state { database }
 
 pub const admin_role = 1
+
+// The kinds of caller that a route can let in. The server library calls a machine's or the
+// dashboard's key a "team_key". "_" is a caller who has no kind, as the admin's session doesn't,
+// and is all that a route lets in by default. Any other kind gets 401 before the handler's own
+// check.
+pub const keys_only: [auth.Kind] = ["team_key"]
+pub const sessions_and_keys: [auth.Kind] = ["_", "team_key"]
 
 // What a key is for. Each use is a team in server/api_keys, so a key outlasts the admin who made
 // it.

@@ -119,7 +119,7 @@ data Round { name: NameSetting, password: PasswordSetting, then: Event }
 
 data Account { password: Text, session: TestClient }
 
-// The ticket's rules: everyone who has ever been added, and the one who isn't shut out.
+// A model of the admins: everyone who has ever been added, and the one who isn't shut out.
 data Admins { accounts: Map<Person, Account>, current: Person }
 
 fn Admins.start(edit self, name: NameSetting, password: PasswordSetting) {

@@ -21,7 +21,7 @@ pub data Track {
 // The track of a benchmark that has just been timed for the first time, or accepted.
 pub fn Track.starting_at(mark: Mark) -> Track { Track { reference: mark, latest: mark } }
 
-// The ticket's rules, in exact arithmetic. A floor's units are ten-thousandths.
+// NOTES.md's rules for open regressions, in exact arithmetic. A floor's units are ten-thousandths.
 spec fn exceeds_floor(amount: Int, reference: Timing, floor: Floor) -> Bool {
   amount * 10_000 > reference.units * floor.units
 }

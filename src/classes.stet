@@ -5,7 +5,7 @@ import system
 import server/http { Request, Response, Staff }
 import server/verbs { Verbs }
 import ./acceptances
-import ./access { Viewer }
+import ./access { sessions_and_keys, Viewer }
 import ./regression_list { list_view }
 import ./state { database, Acceptance, Accepted, MachineClass, Reason, RunId, State }
 import ./track_job
@@ -18,7 +18,7 @@ const max_acceptance_bytes = 4 << 20
 
 pub fn add_routes(edit router: http.Router<Text>, floor: Floor) {
   // Nothing limits how long the two lists get, so they may use what memory the server has.
-  router.with(http.Options { caller_kinds: ["_", "team_key"], memory: system.no_limit }, group => {
+  router.with(http.Options { caller_kinds: sessions_and_keys, memory: system.no_limit }, group => {
     group.read(
       "GET /classes/:machine_class/regressions",
       (_: Viewer, request: Request, machine_class: MachineClass) => {
@@ -30,7 +30,7 @@ pub fn add_routes(edit router: http.Router<Text>, floor: Floor) {
   })
 
   // These let keys get as far as the check for the admin, so that they're refused with 403.
-  options = http.Options { caller_kinds: ["_", "team_key"], max_body: max_acceptance_bytes }
+  options = http.Options { caller_kinds: sessions_and_keys, max_body: max_acceptance_bytes }
   router.with(options, group => {
     group.write("DELETE /classes/:machine_class/acceptances/:id", undo)
     group.write(

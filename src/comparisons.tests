@@ -51,7 +51,7 @@ test "a run's results leave out those of a run whose id begins with its own" {
   expect results_of(state, "r1").timed == all_taking(["sort"], 100)
 }
 
-test "a late retry of a run or of its baseline withdraws the verdicts until they're redone" {
+test "a late retry of a run or of its baseline hides the verdicts until they're redone" {
   var state = State.empty()
   upload_run(edit state, "a", 100)
   upload_run(edit state, "b", 200)

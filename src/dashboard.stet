@@ -3,7 +3,7 @@ import error
 import json { Json }
 import server/http { Request }
 import server/verbs { Verbs }
-import ./access { Viewer }
+import ./access { sessions_and_keys, Viewer }
 import ./comparisons { is_sound }
 import ./results { max_benchmarks, Name, Nanoseconds, Timings }
 import ./state { database, Comparison, MachineClass, Reason, Run, RunId, ShardNumber, State }
@@ -11,7 +11,7 @@ import ./validity { is_valid }
 import ./verdicts { Floor, Measured, Verdict, Verdicts }
 
 pub fn add_routes(edit router: http.Router<Text>) {
-  router.with(http.Options { caller_kinds: ["_", "team_key"] }, group => {
+  router.with(http.Options { caller_kinds: sessions_and_keys }, group => {
     group.read("GET /runs", list_runs)
     group.read("GET /runs/:run_id", show_run)
     group.read("GET /runs/:run_id/shards/:shard", show_shard)

@@ -91,15 +91,15 @@ pub fn receive(edit state: State, upload: Upload, now: Moment) -> (Outcome, List
     progress.through < run.start_order
   }
 
-  outcome = accept(edit state, upload, now)
-  run = state.runs.get(upload.run_id) else panic("an accepted upload has a run")
+  outcome = store_if_highest(edit state, upload, now)
+  run = state.runs.get(upload.run_id) else panic("an upload starts its run")
   if outcome is not :stored or run.is_withdrawn() { return (outcome, []) }
   track_progress.note_change(edit state, upload.run_id)
   (outcome, comparisons.mark_due(edit state, upload.run_id, now))
 }
 
 // Stores a shard if its attempt is the highest so far, and starts its run if it's the first.
-fn accept(edit state: State, upload: Upload, now: Moment) -> Outcome {
+fn store_if_highest(edit state: State, upload: Upload, now: Moment) -> Outcome {
   known_run = state.runs.get(upload.run_id)
   var run = known_run else new_run(upload, state.runs_started + 1, now)
   if run.machine_class != upload.machine_class { fail Refusal.other_machine_class }

@@ -10,7 +10,7 @@ type SmallAttempt = Int where 0 <= it <= 5
 test "the highest attempt is kept, whatever the order" (attempts: List<SmallAttempt>) {
   var state = State.empty()
   for attempt in attempts {
-    _ = accept(edit state, shard_of(1, attempt, attempt), Moment.epoch())
+    _ = store_if_highest(edit state, shard_of(1, attempt, attempt), Moment.epoch())
   }
 
   kept = state.shards.get(("r1", 1))
@@ -24,7 +24,13 @@ test "retries that move benchmarks between shards are kept, whichever comes firs
   var retries: List<Upload> = [shard_of(1, 2, 20_000), shard_of(2, 2, 30_000)]
   if each(false, true) { retries.reverse() }
 
-  for upload in first_attempts { expect accept(edit state, upload, Moment.epoch()) is :stored }
-  for upload in retries { expect accept(edit state, upload, Moment.epoch()) is :stored }
+  for upload in first_attempts {
+    expect store_if_highest(edit state, upload, Moment.epoch()) is :stored
+  }
+
+  for upload in retries {
+    expect store_if_highest(edit state, upload, Moment.epoch()) is :stored
+  }
+
   expect state.shards.get(("r1", 1))?.attempt == 2 and state.shards.get(("r1", 2))?.attempt == 2
 }

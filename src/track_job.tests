@@ -2,7 +2,7 @@
 // and batches. They run many times, with a crash, a power loss, a full disk or a failed sync at
 // each write.
 import server/scenarios { wait }
-import ./lab { Form, Lab, numbered_rows, send }
+import ./lab { Form, Lab, list_path, numbered_rows, send }
 import ./main as server
 
 with scenarios
@@ -30,7 +30,7 @@ test "whatever fails, the list catches up with a new run or a retry, and counts 
     })
 
     wait(2m)
-    expect it.admin.get("/classes/arm/regressions").json_at("regressions") == "[]"
+    expect it.admin.get(list_path).json_at("regressions") == "[]"
 
     // The third faster run in a row sets the reference. If one counted twice, an earlier run would.
     for next in [
@@ -43,7 +43,7 @@ test "whatever fails, the list catches up with a new run or a retry, and counts 
     }
 
     wait(1s)
-    list = it.admin.get("/classes/arm/regressions")
+    list = it.admin.get(list_path)
     expect list.int_at("regressions.size") == 3
     for i in 0..3 {
       expect list.text_at("regressions.{i}.reference_run_id") == "r4"
@@ -64,7 +64,7 @@ test "whatever fails, the tracks go back for a retry or a withdrawal of the last
     wait(2m)
     is_changed = it.admin.get("/runs/r2").text_at("status") == "withdrawn"
       or it.admin.get("/runs/r2/shards/1").int_at("attempt") == 2
-    list = it.admin.get("/classes/arm/regressions")
+    list = it.admin.get(list_path)
     expect list.int_at("regressions.size") == if is_changed { 0 } else { 3 }
     expect list.text_at("run_id") == if is_changed and is_withdrawal { "r1" } else { "r2" }
   })

@@ -4,7 +4,7 @@ import json { Json }
 import multipart
 import server/http { Request }
 import server/verbs { Verbs }
-import ./access { Machine }
+import ./access { keys_only, Machine }
 import ./comparison_job
 import ./overload
 import ./results
@@ -20,7 +20,7 @@ pub fn add_routes(edit router: http.Router<Text>) {
     stream_body: true,
     time_limit: 10m,
     read_timeout: overload.max_silence,
-    caller_kinds: ["team_key"],
+    caller_kinds: keys_only,
   }
 
   router.with(options, group => group.write_stream("POST /shards", upload_shard))
@@ -36,7 +36,7 @@ fn upload_shard(machine: Machine, edit out: http.Stream, request: Request) {
       fail error_for(refusal)
     }
 
-    run = state.runs.get(upload.run_id) else panic("an accepted upload has a run")
+    run = state.runs.get(upload.run_id) else panic("an upload starts its run")
     (Receipt { outcome, is_run_complete: run.is_complete() }, due)
   })
 

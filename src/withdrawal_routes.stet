@@ -4,6 +4,7 @@ import error
 import json { Json }
 import server/http { Staff }
 import server/verbs { Verbs }
+import ./access { sessions_and_keys }
 import ./comparison_job
 import ./state { database, Reason, RunId }
 import ./track_job
@@ -11,7 +12,7 @@ import ./withdrawals
 
 pub fn add_routes(edit router: http.Router<Text>) {
   // This lets keys get as far as the check for the admin, so that they're refused with 403.
-  router.with(http.Options { caller_kinds: ["_", "team_key"] }, group => {
+  router.with(http.Options { caller_kinds: sessions_and_keys }, group => {
     group.write("POST /runs/:run_id/withdrawal", withdraw)
     group.write("DELETE /runs/:run_id/withdrawal", restore)
   })
