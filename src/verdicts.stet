@@ -71,7 +71,6 @@ fn noise_band(now: Timings, baseline: Timings, floor: Floor) -> Nanoseconds {
 }
 
 fn verdict_on(now: Timings, baseline: Timings, floor: Floor) -> Verdict {
-  claim (result is :flagged(_)) == slowed_beyond_noise(now, baseline, floor)
   claim is_right(result, now, baseline, floor)
 
   // Nobody is sent to look for a slowdown if any timing was as fast as one of the baseline's.
@@ -83,14 +82,6 @@ fn verdict_on(now: Timings, baseline: Timings, floor: Floor) -> Verdict {
 
 // Gives a verdict on each benchmark that either run has.
 pub fn judge(run: Results, baseline: Results, floor: Floor) -> Verdicts {
-  claim every name: Name { result.has(name) == (run.has(name) or baseline.has(name)) }
-  claim every name: Name {
-    (result.get(name) is some(:flagged(_)))
-      == (run.get(name) is some(now)
-        and baseline.get(name) is some(was)
-        and slowed_beyond_noise(now, was, floor))
-  }
-
   claim every name: Name {
     is_right(result.get(name), run.get(name), baseline.get(name), floor)
   }
