@@ -9,10 +9,9 @@ import ./state { database }
 
 pub const admin_role = 1
 
-// The kinds of caller that a route can let in. The server library calls a machine's or the
-// dashboard's key a "team_key". "_" is a caller who has no kind, as the admin's session doesn't,
-// and is all that a route lets in by default. Any other kind gets 401 before the handler's own
-// check.
+// The kinds of caller that a route can let in. In the server library's words, "team_key" is a
+// machine's or the dashboard's key, and "_" is a caller with no kind, which here means the admin's
+// session. A route lets in only "_" by default, and a kind that it doesn't list gets 401.
 pub const keys_only: [auth.Kind] = ["team_key"]
 pub const sessions_and_keys: [auth.Kind] = ["_", "team_key"]
 

@@ -80,8 +80,8 @@ test "no request breaks a rule or gets a 500" (seed: request_search.Seed) {
   request_search.run(with_server, seed, set_up_lab, except: ["POST /password"])
 }
 
-// An upload is meant to tell a machine whether it's an exact repeat, as NOTES.md says. So the scene
-// sends the other kinds of upload itself, and the search leaves that route out.
+// An upload is meant to tell a machine whether it's an exact repeat, as README.md says. So the
+// scene sends the other kinds of upload itself, and the search leaves that route out.
 test "a stranger or a machine can't tell what a run's timings are" {
   set_time_limit(5m)
   two_worlds.run(
