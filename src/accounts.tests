@@ -2,7 +2,7 @@
 import server/scenarios {
   TestClient, anonymous, kill, power_loss, send_sigterm, set_disk_fault, start, wait,
 }
-import ./lab { Form, entries_of, holder_of, send, try_login, with_lab }
+import ./lab { Form, entries_of, holder_of, send, try_login, with_lab, with_server }
 
 with scenarios
 
@@ -185,11 +185,12 @@ test "only the admin who was added last gets in, and keys outlast their maker" (
 
 // This runs many times, with a crash, a power loss, a full disk or a failed sync at each write.
 test "whatever fails during a start, the old admin is shut out just if the new one is in" {
-  with_lab(it => {
+  with_server(() => {
+    first = lab.log_in()  // Making keys too would leave time for fewer faults.
     simulate(() => start(["ADMIN_NAME=second"]))
 
     is_replaced = try_login("second", "a long password").status() == 200
-    expect it.admin.get("/runs").status() == if is_replaced { 401 } else { 200 }
+    expect first.get("/runs").status() == if is_replaced { 401 } else { 200 }
   })
 }
 

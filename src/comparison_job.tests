@@ -1,6 +1,6 @@
 import sim
 import server/scenarios { wait }
-import ./lab { Form, send, with_lab }
+import ./lab { Form, Lab, send, with_lab, with_server }
 
 with Queue = work_queue.new(job_queue.capacity)
 
@@ -154,7 +154,8 @@ test "a run is compared in the background as soon as its last shard arrives" wit
 // This runs many times, with a crash, a power loss, a full disk or a failed sync at each write.
 test "whatever fails, an acknowledged shard is kept and each complete run gets compared"
     with scenarios {
-  with_lab(it => {
+  with_server(() => {
+    it = Lab.without_dashboard()
     it.upload(Form { run_id: "a", rows: "sort,200" })
     it.upload(Form { run_id: "b", rows: "sort,200" })
     wait(1s)

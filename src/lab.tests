@@ -16,6 +16,12 @@ pub fn Lab.set_up() -> Lab {
   Lab { admin, machine: new_key(admin, "machine"), viewer: new_key(admin, "dashboard") }
 }
 
+// The same, with the admin as the viewer. A simulation tries more faults if its set-up is shorter.
+pub fn Lab.without_dashboard() -> Lab {
+  admin = log_in()
+  Lab { admin, machine: new_key(admin, "machine"), viewer: admin }
+}
+
 // Runs a scene on a new server, where nobody has logged in yet.
 pub fn with_server(scene: fn()) { scenarios.run(main.main, settings: admin_settings, scene) }
 

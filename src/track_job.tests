@@ -12,7 +12,7 @@ fn main() { server.serve(Portions { tracks: 1, batch: 2 }) }
 // Starts the scene once the list has runs r1 and r2, in which three benchmarks took these times.
 fn after_two_runs(first_time: Int, second_time: Int, scene: fn(Lab)) {
   scenarios.run(main, settings: lab.admin_settings, () => {
-    it = Lab.set_up()
+    it = Lab.without_dashboard()
     it.upload_runs([numbered_rows(0, 3, first_time), numbered_rows(0, 3, second_time)])
     wait(1s)
     scene(it)
